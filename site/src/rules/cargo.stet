@@ -1,0 +1,89 @@
+// The account of where every measure of grain is.
+import ./pile { Pile }
+
+// There's a pile for each hold. A measure that's in the air counts as ashore until it lands.
+pub type Cargo {
+  pub readonly supply: Int,
+  pub readonly ashore: Int,
+  pub readonly spilled: Int,
+  pub readonly piles: List<Pile>,
+}
+  claim @ashore + @piles.sum(pile => pile.count()) + @spilled == @supply
+  claim @ashore >= 0 and @spilled >= 0
+
+// `holds` has the capacity of each column of each hold.
+pub fn Cargo.new(supply: Size, holds: [List<Size>]) -> Cargo {
+  claim result.supply == supply and result.ashore == supply
+
+  Cargo { supply, ashore: supply, spilled: 0, piles: holds.map(capacities => Pile(capacities)) }
+}
+
+pub fn Cargo.aboard(self) -> Int {
+  claim result >= 0 and @ashore + result + @spilled == @supply
+
+  @piles.sum(pile => pile.measures())
+}
+
+// A measure from the shore lands in a hold. If that's full, it overflows and is spilled.
+pub fn Cargo.stow(edit self, hold: Size, column: Size) {
+  require @ashore > 0
+  claim @supply == old @supply and @ashore == old @ashore - 1
+  claim @spilled == old @spilled + (if old @piles[hold].is_full() { 1 } else { 0 })
+
+  @ashore -= 1
+  if not @piles[hold].add(column) { @spilled += 1 }
+}
+
+// A measure from the shore misses the hatches.
+pub fn Cargo.spill(edit self) {
+  require @ashore > 0
+  claim @supply == old @supply and @ashore == old @ashore - 1 and @spilled == old @spilled + 1
+
+  @ashore -= 1
+  @spilled += 1
+}
+
+// A measure is shoveled out of a hold and over the side. Returns false if the hold is empty.
+pub fn Cargo.shovel_out(edit self, hold: Size) -> Bool {
+  claim @supply == old @supply and @ashore == old @ashore
+  claim @spilled == old @spilled + (if result { 1 } else { 0 })
+
+  if not @piles[hold].remove() { return false }
+  @spilled += 1
+  true
+}
+
+// The ship goes down, and all that's aboard is spilled.
+pub fn Cargo.lose_all(edit self) {
+  claim @supply == old @supply and @ashore == old @ashore and @spilled == @supply - @ashore
+
+  @spilled += @aboard()
+  @piles = @piles.map(pile => pile.emptied())
+}
+
+// Lets every pile slide a little. Returns whether anything moved.
+pub fn Cargo.slide(edit self, lean: F64, repose: F64) -> Bool {
+  claim @supply == old @supply and @ashore == old @ashore and @spilled == old @spilled
+
+  // No grain passes through a bulkhead.
+  claim @piles.size == old @piles.size
+  claim every i in 0..@piles.size { @piles[i].count() == (old @piles)[i].count() }
+
+  var has_moved = false
+  for hold in 0..@piles.size {
+    invariant @piles.size == old @piles.size
+    invariant every i in 0..@piles.size { @piles[i].count() == (old @piles)[i].count() }
+    invariant @piles.sum(pile => pile.count()) == (old @piles).sum(pile => pile.count())
+
+    if @piles[hold].slide(lean, repose) { has_moved = true }
+  }
+
+  has_moved
+}
+
+// How many measures are out of the places that they had earlier.
+pub fn Cargo.shifted_from(self, earlier: Cargo) -> Int {
+  var shifted = 0
+  for i, pile in @piles { shifted += pile.shifted_from(earlier.piles[i]) }
+  shifted
+}

@@ -1,0 +1,110 @@
+// The grain in one hold, kept as columns of whole measures.
+
+// One measure takes up this much of the ship's cross-section, in meters.
+pub const column_width = 0.5
+pub const measure_height = 0.05
+
+pub data Column { level: Int = 0, capacity: Int } where 0 <= level <= capacity
+
+// The columns run from the quay's side of the hold to the sea's.
+pub type Pile { pub readonly columns: List<Column> }
+
+pub fn Pile.new(capacities: [Size]) -> Pile {
+  claim result.count() == 0
+
+  Pile { columns: capacities.map(capacity => Column { capacity }) }
+}
+
+pub fn Pile.emptied(self) -> Pile {
+  claim result.count() == 0
+
+  Pile { columns: @columns.map(column => Column { capacity: column.capacity }) }
+}
+
+// Claims use this in place of `measures`, since its sum can't overflow.
+pub spec fn Pile.count(self) -> Int {
+  claim result >= 0
+
+  @columns.sum(column => column.level)
+}
+
+pub fn Pile.measures(self) -> Int {
+  claim result == @count()
+
+  @columns.sum(column => column.level)
+}
+
+pub fn Pile.capacity(self) -> Int { @columns.sum(column => column.capacity) }
+pub fn Pile.is_full(self) -> Bool { @columns.all(column => column.level == column.capacity) }
+
+// Adds a measure to the nearest column that has room, so that a hold can be filled right into its
+// corners. Returns false if there's no room anywhere.
+pub fn Pile.add(edit self, near: Size) -> Bool {
+  claim result == not old @is_full()
+  claim @count() == old @count() + (if result { 1 } else { 0 })
+
+  var nearest: Int? = none
+  for i, column in @columns {
+    if column.level == column.capacity { continue }
+    if nearest is some(best) and (best - near).abs() <= (i - near).abs() { continue }
+    nearest = i
+  }
+
+  chosen = nearest else return false
+  @columns[chosen].level += 1
+  true
+}
+
+// Takes a measure off the top of the pile. Returns false if it's empty.
+pub fn Pile.remove(edit self) -> Bool {
+  claim @count() == old @count() - (if result { 1 } else { 0 })
+
+  top = @columns.map(column => column.level).max() else return false
+  tallest = @columns.find_where(column => column.level == top and top > 0) else return false
+  @columns[tallest].level -= 1
+  true
+}
+
+// Lets a measure slip down each slope that's steeper than `repose`, once the ship's lean is added
+// to it. Both angles are in degrees. Returns whether anything moved.
+pub fn Pile.slide(edit self, lean: F64, repose: F64) -> Bool {
+  claim @count() == old @count()
+
+  seaward_limit = steepest_step(repose - lean)
+  quayward_limit = steepest_step(repose + lean)
+  var has_moved = false
+  for i in 1..@columns.size {
+    invariant @count() == old @count()
+
+    if @slip(i - 1, i, seaward_limit + roughness(i)) { has_moved = true }
+    if @slip(i, i - 1, quayward_limit + roughness(i)) { has_moved = true }
+  }
+
+  has_moved
+}
+
+fn Pile.slip(edit self, from: Int, to: Int, limit: F64) -> Bool {
+  claim @count() == old @count()
+
+  (source, target) = (@columns[from], @columns[to])
+  if source.level == 0 or target.level == target.capacity { return false }
+  if F64(source.level - target.level) <= limit { return false }
+  @columns[from].level -= 1
+  @columns[to].level += 1
+  true
+}
+
+// How many measures a column stands above its neighbor on a slope of this many degrees.
+fn steepest_step(degrees: F64) -> F64 {
+  degrees.clamp(-80.0, 80.0).to_radians().tan() * column_width / measure_height
+}
+
+// Steps are whole measures, so if each had the same limit, a whole slope would give way at once.
+fn roughness(column: Int) -> F64 { (F64(column) * 0.618).floor_mod(1.0) }
+
+// How many measures lie outside the outline that the pile had earlier.
+pub fn Pile.shifted_from(self, earlier: Pile) -> Int {
+  var shifted = 0
+  for i, column in @columns { shifted += max(0, column.level - earlier.columns[i].level) }
+  shifted
+}
