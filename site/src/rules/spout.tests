@@ -1,0 +1,28 @@
+expect Aim { tenths: 23 }.measures() == 230
+
+expect Aim { angle: 75, force: 1, tenths: 30 }.nudged(angle: 1, force: -1, tenths: 2)
+  == Aim { angle: 75, force: 1, tenths: 32 }
+
+test "the arc is a parabola" {
+  // A force of 40 is 10 m/s, so at 30° the grain rises at 5 m/s and crosses at 8.66.
+  point = Aim { angle: 30, force: 40 }.arc_at(2.0)
+  expect point.x.is_near(-14.5 + 17.32, 0.01) and point.y.is_near(8.0 + 10.0 - 19.6, 0.01)
+}
+
+test "pointing at the top of an arc gives the aim that throws it" (aim: Aim) {
+  peak = aim.arc_at(aim.velocity().y / gravity)
+  expect Aim { tenths: aim.tenths }.through(peak) == aim
+}
+
+test "pointing below the spout gives a flat arc through that point" {
+  aim = Aim {}.through(at(-3.0, 4.0))
+  expect aim.angle == 10
+  expect aim.arc_at(11.5 / aim.velocity().x).y.is_near(4.0, 0.1)
+}
+
+expect Aim {}.through(at(-30.0, 20.0)).angle == 75
+
+test "the stream stays narrow" (aim: Aim, number: u16) {
+  stray = aim.scattered(number) - aim.velocity()
+  expect stray.x.hypot(stray.y) < 0.6
+}
