@@ -1,7 +1,10 @@
 // A ship that's simple enough to work out by hand, for the other tests to share.
 import ./cargo { Cargo }
+import ./job { Job }
 import ./ship { Ship, Weight, lay_out }
+import ./spout { Aim }
 import ./vector { at }
+import ./voyage { Voyage }
 
 // It's a box 16 m wide, which draws 2 m when it's empty. The holds' middles are at -4.9, 0 and 4.9.
 pub const box_ship = Ship {
@@ -13,6 +16,8 @@ pub const box_ship = Ship {
   holds: lay_out([(9, 5), (9, 5), (9, 5)]),
 }
 
+pub const box_job = Job { ship: box_ship, supply: 2500, lean_limit: 3.0, swell_height: 2.5 }
+
 // Stows this many measures in each hold, spread level.
 pub fn stowed(ship: Ship, measures: [Int], supply: Size = 5000) -> Cargo {
   var cargo = Cargo(supply, ship.capacities())
@@ -21,4 +26,20 @@ pub fn stowed(ship: Ship, measures: [Int], supply: Size = 5000) -> Cargo {
   }
 
   cargo
+}
+
+// Runs a voyage until it's waiting for the player.
+pub fn run_out(edit voyage: Voyage) {
+  for _ in 0..40 * 120 {
+    if not voyage.is_moving() { return }
+    voyage.advance()
+  }
+
+  panic("the ship is still moving after 40 seconds")
+}
+
+pub fn burst(edit voyage: Voyage, aim: Aim) {
+  voyage.set_aim(aim)
+  voyage.pour()
+  run_out(edit voyage)
 }

@@ -1,0 +1,155 @@
+// One try at a job, from the first burst to the end of the swell.
+import ./cargo { Cargo }
+import ./job { Job }
+import ./pose { Pose, ticks_per_second }
+import ./sea { Sea, calm }
+import ./ship { Weight }
+import ./spout { Aim }
+import ./spray { Spray }
+import ./stream { Stream }
+import ./vector { at }
+
+// Wheat's angle of repose, in degrees.
+const repose = 23.0
+
+const acceleration_per_knot = 0.1
+const sinking_ticks = 4 * ticks_per_second
+pub const shovelful = 25
+
+pub type Phase = moored | pouring | settling | sinking | lost
+
+pub data Burst { aim: Aim, wind: Int, stowed: Int = 0, spilled: Int = 0 }
+
+pub type Voyage {
+  pub readonly job: Job,
+  pub readonly cargo: Cargo,
+  pub readonly pose: Pose,
+  pub readonly phase: Phase = :moored,
+  pub readonly aim: Aim = Aim {},
+  pub readonly stream: Stream = Stream.idle(),
+  pub readonly spray: Spray = Spray(),
+  pub readonly bursts: List<Burst> = [],
+  flooded_ticks: Int = 0,
+}
+  // The cargo's account is of all the job's grain, and the spout can't pour what isn't there.
+  claim @cargo.supply == @job.supply
+  claim @stream.pending() <= @cargo.ashore
+  // Between bursts there's nothing in the air, so "ashore" then means just that.
+  claim @phase == :pouring or @stream.pending() == 0
+
+pub fn Voyage.new(job: Job) -> Voyage {
+  cargo = Cargo(job.supply, job.ship.capacities())
+  Voyage { job, cargo, pose: Pose.resting(job.ship, job.ship.empty) }
+}
+
+pub fn Voyage.weight(self) -> Weight { @job.ship.weight_with(@cargo) }
+pub fn Voyage.sea(self) -> Sea { calm }
+pub fn Voyage.is_between_bursts(self) -> Bool { @phase is :moored | :settling }
+pub fn Voyage.is_moving(self) -> Bool { @phase is :pouring | :settling | :sinking }
+pub fn Voyage.can_pour(self) -> Bool { @is_between_bursts() and @cargo.ashore > 0 }
+
+// The wind for the burst that's pouring, or else for the next one.
+pub fn Voyage.wind(self) -> Int {
+  finished = if @phase == :pouring { @bursts.size - 1 } else { @bursts.size }
+  @job.winds[finished % @job.winds.size]
+}
+
+pub fn Voyage.set_aim(edit self, aim: Aim) {
+  claim if old @stream.pending() > 0 { @aim == old @aim }
+  claim if old @phase == :moored { @aim == aim }
+
+  if @is_between_bursts() { @aim = aim }
+}
+
+// The last burst is cut short if the silo runs out.
+pub fn Voyage.next_burst_measures(self) -> Size { min(@aim.measures(), @cargo.ashore) }
+
+pub fn Voyage.pour(edit self) {
+  claim @aim == old @aim
+
+  if not @can_pour() { return }
+  wind = @wind()
+  stream = Stream(@aim, F64(wind) * acceleration_per_knot, @next_burst_measures())
+  @phase = :pouring
+  @stream = stream
+  @bursts.push(Burst { aim: @aim, wind })
+}
+
+// Throws some grain overboard, which is the only way to lighten a ship.
+pub fn Voyage.shovel_out(edit self, hold: Size) {
+  claim @aim == old @aim
+
+  if not @is_between_bursts() { return }
+  hatch = @pose.to_world(at(@job.ship.holds[hold].middle(), @job.ship.hatch_top()))
+  for i in 0..shovelful {
+    invariant @cargo.supply == old @cargo.supply and @cargo.ashore == old @cargo.ashore
+
+    if @cargo.shovel_out(hold) { @spray.bounce(hatch, i, drift: 3.0.copysign(hatch.x)) }
+  }
+
+  @phase = :settling
+}
+
+// Moves everything on by one tick.
+pub fn Voyage.advance(edit self) {
+  claim @aim == old @aim
+
+  @spray.advance()
+  match @phase {
+    :pouring => @keep_pouring()
+    :settling => @settle()
+    :sinking => @sink()
+    :moored | :lost => return
+  }
+
+  if @is_swamped() { @founder() }
+}
+
+fn Voyage.keep_pouring(edit self) {
+  (aboard, spilled) = (@cargo.aboard(), @cargo.spilled)
+  @stream.advance(@job.ship, @pose, edit @cargo, edit @spray)
+  edit burst = @bursts[@bursts.size - 1]
+  burst.stowed += @cargo.aboard() - aboard
+  burst.spilled += @cargo.spilled - spilled
+  _ = @rock(repose)
+  if @stream.pending() == 0 { @phase = :settling }
+}
+
+fn Voyage.settle(edit self) {
+  if not @rock(repose) and @spray.grains.is_empty() { @phase = :moored }
+}
+
+// The lean slides the grain, and the grain leans the ship. Returns whether either is still moving.
+fn Voyage.rock(edit self, steepest_slope: F64) -> Bool {
+  is_sliding = @cargo.slide(@pose.lean, steepest_slope)
+  (weight, water) = (@weight(), @sea())
+  @pose.float(@job.ship, weight, water) or is_sliding
+}
+
+// The hatches are open in the harbor, so the ship fills as soon as the water reaches one.
+fn Voyage.is_swamped(self) -> Bool {
+  match @phase {
+    :pouring | :settling => @job.ship.holds.any(hold => {
+      [hold.hatch_left(), hold.hatch_right()].any(
+        x => @pose.to_world(at(x, @job.ship.hatch_top())).y < 0.0
+      )
+    })
+    :moored | :sinking | :lost => false
+  }
+}
+
+fn Voyage.founder(edit self) {
+  @stream.abandon(edit @cargo, edit @spray)
+  @phase = :sinking
+}
+
+fn Voyage.sink(edit self) {
+  @flooded_ticks += 1
+  (weight, water) = (@weight(), @sea())
+  flood = @job.ship.beam * @job.ship.depth * F64(@flooded_ticks) / F64(ticks_per_second)
+  @pose.float(@job.ship, Weight { ..weight, amount: weight.amount + flood }, water)
+  _ = @cargo.slide(@pose.lean, repose)
+  if @flooded_ticks < sinking_ticks { return }
+  @cargo.lose_all()
+  @phase = :lost
+}
