@@ -63,6 +63,10 @@ pub data Ship {
 pub fn Ship.ceiling(self) -> F64 { @depth - deck_thickness }
 pub fn Ship.hatch_top(self) -> F64 { @depth + coaming_height }
 
+pub fn Ship.hatch_rims(self) -> List<Vector> {
+  @holds.flat_map(hold => [hold.hatch_left(), hold.hatch_right()]).map(x => at(x, @hatch_top()))
+}
+
 // The height of the top of a column that has this many measures.
 pub fn grain_height(level: Int) -> F64 { floor_height + F64(level) * measure_height }
 

@@ -1,5 +1,6 @@
 // One try at a job, from the first burst to the end of the swell.
 import ./cargo { Cargo }
+import ./crossing { Crossing }
 import ./job { Job }
 import ./pose { Pose, ticks_per_second }
 import ./sea { Sea, calm }
@@ -7,16 +8,20 @@ import ./ship { Weight }
 import ./spout { Aim }
 import ./spray { Spray }
 import ./stream { Stream }
+import ./survey { Fault }
 import ./vector { at }
 
-// Wheat's angle of repose, in degrees.
+// Wheat's angle of repose, in degrees. At sea it's shaken, and gives way much sooner.
 const repose = 23.0
+const shaken_repose = 8.0
+
+const capsizing_lean = 60.0
 
 const acceleration_per_knot = 0.1
 const sinking_ticks = 4 * ticks_per_second
 pub const shovelful = 25
 
-pub type Phase = moored | pouring | settling | sinking | lost
+pub type Phase = moored | pouring | settling | at_sea | arrived | sinking | lost
 
 pub data Burst { aim: Aim, wind: Int, stowed: Int = 0, spilled: Int = 0 }
 
@@ -29,6 +34,7 @@ pub type Voyage {
   pub readonly stream: Stream = Stream.idle(),
   pub readonly spray: Spray = Spray(),
   pub readonly bursts: List<Burst> = [],
+  pub readonly crossing: Crossing? = none,
   flooded_ticks: Int = 0,
 }
   // The cargo's account is of all the job's grain, and the spout can't pour what isn't there.
@@ -36,16 +42,22 @@ pub type Voyage {
   claim @stream.pending() <= @cargo.ashore
   // Between bursts there's nothing in the air, so "ashore" then means just that.
   claim @phase == :pouring or @stream.pending() == 0
+  claim if @phase is :at_sea | :arrived { @crossing is not none }
+  claim if @phase is :moored | :pouring | :settling { @crossing is none }
 
 pub fn Voyage.new(job: Job) -> Voyage {
+  claim not result.has_sailed() and result.cargo.ashore == job.supply
+
   cargo = Cargo(job.supply, job.ship.capacities())
   Voyage { job, cargo, pose: Pose.resting(job.ship, job.ship.empty) }
 }
 
 pub fn Voyage.weight(self) -> Weight { @job.ship.weight_with(@cargo) }
-pub fn Voyage.sea(self) -> Sea { calm }
+pub fn Voyage.sea(self) -> Sea { @crossing?.sea(@job.swell_height) else calm }
+pub fn Voyage.faults(self) -> List<Fault> { survey.faults(@job.ship, @pose, @job.lean_limit) }
+pub fn Voyage.has_sailed(self) -> Bool { @crossing is not none }
 pub fn Voyage.is_between_bursts(self) -> Bool { @phase is :moored | :settling }
-pub fn Voyage.is_moving(self) -> Bool { @phase is :pouring | :settling | :sinking }
+pub fn Voyage.is_moving(self) -> Bool { @phase is :pouring | :settling | :at_sea | :sinking }
 pub fn Voyage.can_pour(self) -> Bool { @is_between_bursts() and @cargo.ashore > 0 }
 
 // The wind for the burst that's pouring, or else for the next one.
@@ -57,6 +69,7 @@ pub fn Voyage.wind(self) -> Int {
 pub fn Voyage.set_aim(edit self, aim: Aim) {
   claim if old @stream.pending() > 0 { @aim == old @aim }
   claim if old @phase == :moored { @aim == aim }
+  claim @has_sailed() == old @has_sailed()
 
   if @is_between_bursts() { @aim = aim }
 }
@@ -65,7 +78,7 @@ pub fn Voyage.set_aim(edit self, aim: Aim) {
 pub fn Voyage.next_burst_measures(self) -> Size { min(@aim.measures(), @cargo.ashore) }
 
 pub fn Voyage.pour(edit self) {
-  claim @aim == old @aim
+  claim @aim == old @aim and @has_sailed() == old @has_sailed()
 
   if not @can_pour() { return }
   wind = @wind()
@@ -77,7 +90,7 @@ pub fn Voyage.pour(edit self) {
 
 // Throws some grain overboard, which is the only way to lighten a ship.
 pub fn Voyage.shovel_out(edit self, hold: Size) {
-  claim @aim == old @aim
+  claim @aim == old @aim and @has_sailed() == old @has_sailed()
 
   if not @is_between_bursts() { return }
   hatch = @pose.to_world(at(@job.ship.holds[hold].middle(), @job.ship.hatch_top()))
@@ -90,22 +103,44 @@ pub fn Voyage.shovel_out(edit self, hold: Size) {
   @phase = :settling
 }
 
+// Casts off, unless the harbor master refuses. Readings are only taken from a ship that's still.
+pub fn Voyage.depart(edit self) -> Bool {
+  spec ship = old @job.ship
+  spec near_mark = (old @pose).to_world(at(-ship.beam / 2.0, ship.load_mark))
+  spec far_mark = (old @pose).to_world(at(ship.beam / 2.0, ship.load_mark))
+  spec is_upright = -old @job.lean_limit <= old @pose.lean <= old @job.lean_limit
+  claim result
+    == (old @phase == :moored and near_mark.y >= 0.0 and far_mark.y >= 0.0 and is_upright)
+  claim if result { @has_sailed() and @phase == :at_sea } else { identical(self, old self) }
+
+  // The ship never leaves with grain in the air, or with any cargo but what was inspected.
+  claim if result { old @stream.pending() == 0 and identical(@cargo, old @cargo) }
+
+  if @phase != :moored or not @faults().is_empty() { return false }
+  @crossing = Crossing(@cargo)
+  @phase = :at_sea
+  true
+}
+
 // Moves everything on by one tick.
 pub fn Voyage.advance(edit self) {
-  claim @aim == old @aim
+  claim @aim == old @aim and @has_sailed() == old @has_sailed()
 
   @spray.advance()
   match @phase {
     :pouring => @keep_pouring()
     :settling => @settle()
+    :at_sea => @sail()
     :sinking => @sink()
-    :moored | :lost => return
+    :moored | :arrived | :lost => return
   }
 
   if @is_swamped() { @founder() }
 }
 
 fn Voyage.keep_pouring(edit self) {
+  proved require @phase == :pouring
+
   (aboard, spilled) = (@cargo.aboard(), @cargo.spilled)
   @stream.advance(@job.ship, @pose, edit @cargo, edit @spray)
   edit burst = @bursts[@bursts.size - 1]
@@ -116,7 +151,19 @@ fn Voyage.keep_pouring(edit self) {
 }
 
 fn Voyage.settle(edit self) {
+  proved require @phase == :settling
+
   if not @rock(repose) and @spray.grains.is_empty() { @phase = :moored }
+}
+
+fn Voyage.sail(edit self) {
+  proved require @phase == :at_sea
+
+  is_rocking = @rock(shaken_repose)
+  if edit @crossing is some(crossing) {
+    crossing.advance(@cargo, @pose.lean)
+    if crossing.is_over() and not is_rocking { @phase = :arrived }
+  }
 }
 
 // The lean slides the grain, and the grain leans the ship. Returns whether either is still moving.
@@ -126,15 +173,12 @@ fn Voyage.rock(edit self, steepest_slope: F64) -> Bool {
   @pose.float(@job.ship, weight, water) or is_sliding
 }
 
-// The hatches are open in the harbor, so the ship fills as soon as the water reaches one.
+// The hatches are open in the harbor, and battened down at sea.
 fn Voyage.is_swamped(self) -> Bool {
   match @phase {
-    :pouring | :settling => @job.ship.holds.any(hold => {
-      [hold.hatch_left(), hold.hatch_right()].any(
-        x => @pose.to_world(at(x, @job.ship.hatch_top())).y < 0.0
-      )
-    })
-    :moored | :sinking | :lost => false
+    :pouring | :settling => @job.ship.hatch_rims().any(rim => @pose.to_world(rim).y < 0.0)
+    :at_sea => @pose.lean.abs() > capsizing_lean
+    :moored | :arrived | :sinking | :lost => false
   }
 }
 
@@ -144,6 +188,8 @@ fn Voyage.founder(edit self) {
 }
 
 fn Voyage.sink(edit self) {
+  proved require @phase == :sinking
+
   @flooded_ticks += 1
   (weight, water) = (@weight(), @sea())
   flood = @job.ship.beam * @job.ship.depth * F64(@flooded_ticks) / F64(ticks_per_second)

@@ -74,3 +74,44 @@ test "a ship that dips a hatch sinks at the quay, and its cargo is spilled" {
   voyage = laden([0, 0, 950], job: Job { ..box_job, ship: top_heavy })
   expect voyage.phase == :lost and account(voyage) == (1550, 0, 950)
 }
+
+// The box's mark is 4 m up, and it sinks to there with (4 * 16 - 32) / 0.02 = 1,600 measures.
+test "departure is refused once the mark is underwater" {
+  var light = laden([500, 590, 500]), heavy = laden([500, 610, 500])
+  expect light.depart()
+  expect not heavy.depart() and heavy.faults() == [:mark_underwater]
+}
+
+test "a lean within the limit can still dip either mark" {
+  var voyage = laden(each([450, 550, 550], [550, 550, 450]))
+  expect not voyage.depart() and voyage.faults() == [:mark_underwater]
+}
+
+// By the wall-sided formula, 150 measures spread level in a side hold lean the box by 3°.
+test "departure is refused past the lean limit, on either side" {
+  (near, far) = each((1, 0), (0, 1))
+  var within = laden([144 * near, 0, 144 * far]), past = laden([153 * near, 0, 153 * far])
+  expect within.depart()
+  expect not past.depart() and past.faults() == [:leans_too_far]
+}
+
+expect laden([300, 800, 600]).faults() == [:mark_underwater, :leans_too_far]
+
+fn sailed(loads: [Int], job: Job = box_job) -> Voyage {
+  var voyage = laden(loads, job: job)
+  expect voyage.depart()
+  run_out(edit voyage)
+  voyage
+}
+
+test "the swell shifts slack holds, and can't shift a full one" {
+  (full, slack) = (sailed([0, 980, 0]), sailed([330, 320, 330]))
+  expect full.phase == :arrived and full.crossing?.shifted == 0
+  expect slack.phase == :arrived and (slack.crossing?.shifted else 0) > 20
+}
+
+test "a top-heavy ship can pass its survey, and still capsize" {
+  top_heavy = Ship { ..box_ship, empty: Weight { amount: 32.0, center: at(0.0, 10.0) } }
+  voyage = sailed([450, 450, 450], job: Job { ..box_job, ship: top_heavy })
+  expect voyage.phase == :lost and account(voyage) == (1150, 0, 1350)
+}

@@ -1,0 +1,34 @@
+// The ship's passage through the swell, and the record of what that did to it.
+import ./cargo { Cargo }
+import ./pose { tick }
+import ./sea { Sea }
+
+const duration = 15.0
+const swell_speed = 7.0
+
+// The crest passes under the ship this many seconds after it leaves.
+const crest_time = 7.5
+
+// `stow` is the cargo as it lay at the quay.
+pub type Crossing {
+  pub readonly stow: Cargo,
+  pub readonly seconds: F64 = 0.0,
+  // The most measures that were out of place at once. Grain that slides back has still shifted.
+  pub readonly shifted: Int = 0,
+  pub readonly worst_lean: F64 = 0.0,
+}
+
+pub fn Crossing.new(stow: Cargo) -> Crossing { Crossing { stow } }
+pub fn Crossing.is_over(self) -> Bool { @seconds >= duration }
+
+// The swell builds as the harbor is left behind, and dies away at the end.
+pub fn Crossing.sea(self, swell_height: F64) -> Sea {
+  strength = (min(@seconds, duration - @seconds) / 2.0).clamp(0.0, 1.0)
+  Sea { crest_x: (crest_time - @seconds) * swell_speed, crest_height: swell_height * strength }
+}
+
+pub fn Crossing.advance(edit self, cargo: Cargo, lean: F64) {
+  @seconds += tick
+  @shifted = max(@shifted, cargo.shifted_from(@stow))
+  @worst_lean = max(@worst_lean, lean.abs())
+}
