@@ -3,11 +3,11 @@ import ./cargo { Cargo }
 import ./pose { tick }
 import ./sea { Sea }
 
-const duration = 15.0
-const swell_speed = 7.0
+const duration = 11.5
+const swell_speed = 6.0
 
 // The crest passes under the ship this many seconds after it leaves.
-const crest_time = 7.5
+const crest_time = 6.5
 
 // `stow` is the cargo as it lay at the quay.
 pub type Crossing {

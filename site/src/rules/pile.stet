@@ -68,6 +68,8 @@ pub fn Pile.remove(edit self) -> Bool {
 // Lets a measure slip down each slope that's steeper than `repose`, once the ship's lean is added
 // to it. Both angles are in degrees. Returns whether anything moved.
 pub fn Pile.slide(edit self, lean: F64, repose: F64) -> Bool {
+  // A step of one measure is 5.7°. If that couldn't stand, a measure would hop to and fro forever.
+  require repose >= 6.0
   claim @count() == old @count()
 
   seaward_limit = steepest_step(repose - lean)

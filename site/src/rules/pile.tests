@@ -51,7 +51,7 @@ test "a full hold can't shift" (lean: i8) {
 
 test "every pile comes to rest" (heights: List<u8>, lean: i8) {
   pile = pile_of(heights.map(height => Int(height)), capacity: 255)
-  expect settled(pile, F64(lean) / 2.0).measures() == pile.measures()
+  expect settled(pile, F64(lean) / 2.0, repose: each(6.0, 23.0)).measures() == pile.measures()
 }
 
 test "a very wide pile comes to rest" {

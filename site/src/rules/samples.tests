@@ -1,6 +1,6 @@
 // A ship that's simple enough to work out by hand, for the other tests to share.
 import ./cargo { Cargo }
-import ./job { Job }
+import ./job { Goals, Job }
 import ./ship { Ship, Weight, lay_out }
 import ./spout { Aim }
 import ./vector { at }
@@ -16,7 +16,16 @@ pub const box_ship = Ship {
   holds: lay_out([(9, 5), (9, 5), (9, 5)]),
 }
 
-pub const box_job = Job { ship: box_ship, supply: 2500, lean_limit: 3.0, swell_height: 2.5 }
+pub const box_job = Job {
+  name: "Box",
+  briefing: "",
+  weather: :noon,
+  ship: box_ship,
+  supply: 2500,
+  lean_limit: 3.0,
+  swell_height: 2.5,
+  goals: Goals { order: 100, shifted: 100, bursts: 2, spilled: 10 },
+}
 
 // Stows this many measures in each hold, spread level.
 pub fn stowed(ship: Ship, measures: [Int], supply: Size = 5000) -> Cargo {

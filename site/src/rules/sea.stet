@@ -2,7 +2,7 @@
 import ./vector { Vector, at }
 
 // The distance from a swell's crest to where it crosses the level of calm water.
-const swell_reach = 15.0
+const swell_reach = 13.0
 
 // One crest, with a shallow trough before and after it.
 pub data Sea { crest_x: F64 = 0.0, crest_height: F64 = 0.0 }

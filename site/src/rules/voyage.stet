@@ -13,7 +13,7 @@ import ./vector { at }
 
 // Wheat's angle of repose, in degrees. At sea it's shaken, and gives way much sooner.
 const repose = 23.0
-const shaken_repose = 8.0
+const shaken_repose = 6.0
 
 const capsizing_lean = 60.0
 

@@ -1,3 +1,4 @@
+import ./fleet
 import ./samples { box_job, box_ship, burst, run_out, stowed }
 import ./ship { Ship }
 
@@ -114,4 +115,8 @@ test "a top-heavy ship can pass its survey, and still capsize" {
   top_heavy = Ship { ..box_ship, empty: Weight { amount: 32.0, center: at(0.0, 10.0) } }
   voyage = sailed([450, 450, 450], job: Job { ..box_job, ship: top_heavy })
   expect voyage.phase == :lost and account(voyage) == (1150, 0, 1350)
+}
+
+test "the Heron can be rolled over within her mark, as her briefing warns" {
+  expect sailed([432, 500, 432], job: fleet.jobs[4]).phase == :lost
 }
