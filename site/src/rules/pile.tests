@@ -49,7 +49,10 @@ test "a full hold can't shift" (lean: i8) {
   expect settled(full, F64(lean)) == full
 }
 
-test "every pile comes to rest" (heights: List<u8>, lean: i8) {
+// The fleet's widest hold has 15 columns.
+type Heights = List<u8> where it.size <= 24
+
+test "every pile comes to rest" (heights: Heights, lean: i8) {
   pile = pile_of(heights.map(height => Int(height)), capacity: 255)
   expect settled(pile, F64(lean) / 2.0, repose: each(6.0, 23.0)).measures() == pile.measures()
 }
