@@ -1,0 +1,70 @@
+// The picture of the harbor, in layers from the sky to the water's surface.
+import ../harbor
+import ../rules/vector { at }
+import ./backdrop
+import ./paths
+import ./quay { Quay }
+import ./vessel
+import ./water
+
+live job = harbor.voyage.job
+live cargo = harbor.voyage.cargo
+live pose = harbor.voyage.pose
+live sea = harbor.voyage.sea()
+
+pub view Scene() {
+  <svg
+    class="scene {@job.weather.name}"
+    viewBox="{paths.left} {paths.top} {paths.width} {paths.height}"
+    role="img"
+    aria-label="The {@job.name} in cross-section"
+  >
+    <Textures/>
+    <backdrop.Sky/>
+    <backdrop.FarShore/>
+    <water.Behind sea={@sea}/>
+    <Quay fullness={F64(@cargo.ashore) / F64(@cargo.supply)} lean_limit={@job.lean_limit}/>
+    <LadenShip/>
+    <water.InFront sea={@sea}/>
+  </svg>
+}
+
+view LadenShip() {
+  live ship = @job.ship
+
+  <g class="ship" transform={paths.aboard(@pose)}>
+    <vessel.Bridge ship={@ship} name={@job.name}/>
+    <vessel.Hull ship={@ship}/>
+    for i, pile in @cargo.piles key i {
+      <vessel.Heap ship={@ship} hold={@ship.holds[i]} pile={pile}/>
+    }
+    for side in [-1, 1] {
+      mark = at(F64(side) * @ship.beam / 2.0, @ship.load_mark)
+      <vessel.LoadMark position={mark} is_underwater={@pose.to_world(mark).y < 0.0}/>
+    }
+  </g>
+}
+
+view Textures() {
+  <defs>
+    <pattern id="wheat" width="22" height="18" patternUnits="userSpaceOnUse">
+      <rect width="22" height="18" fill="#f2bd45"/>
+      <path
+        class="husks"
+        stroke="#cf9026"
+        d="M2 3l2 1M12 2l2-1M8 10l2 1M18 9l1 2M3 14l1-2M14 15l2 0"
+      />
+      <path
+        class="husks"
+        stroke="#ffe59a"
+        d="M7 5l2-1M17 4l2 1M13 8l1 2M2 8l2 0M8 15l2 1M19 14l1 2"
+      />
+    </pattern>
+    <pattern id="planks" width="30" height="15" patternUnits="userSpaceOnUse">
+      <rect width="30" height="1" fill="#ffffff12"/>
+    </pattern>
+    <pattern id="stones" width="50" height="44" patternUnits="userSpaceOnUse">
+      <path fill="none" stroke="#00000030" stroke-width="1.5" d="M0 1h50M0 23h50M10 1v22M35 23v22"/>
+    </pattern>
+  </defs>
+}

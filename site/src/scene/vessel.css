@@ -1,0 +1,28 @@
+.bridge { fill: color-mix(in oklab, var(--hills) 14%, var(--haze)); opacity: 0.85 }
+.bridge .window { fill: var(--window, var(--hills)) }
+.bridge .rigging { fill: none; stroke: var(--hills) }
+.bridge .pennant { fill: #d9593d }
+
+.bridge text {
+  fill: color-mix(in oklab, var(--hills) 55%, black);
+  font: 700 13px var(--font-heading);
+  letter-spacing: 3px;
+  text-anchor: middle;
+  text-transform: uppercase;
+}
+
+.topsides { fill: var(--paint, #24566b); stroke: #101c26; stroke-width: 3; stroke-linejoin: round }
+.bottom { fill: #b0402e }
+.deck { fill: #e7dcc3 }
+.space { fill: #2a211f }
+.coaming { fill: #fff6df; stroke: #101c26 }
+.hold-number { fill: #fff6df; font: 700 15px var(--font-sans); text-anchor: middle }
+
+.fitting { fill: #f4ecd8; stroke: #101c26; stroke-width: 1.5 }
+.fitting.funnel, .fitting.mast { fill: #c9502f }
+.fitting .cap { fill: #22303b }
+.fitting .pane { fill: #ffd98a }
+.fitting .band { fill: #f4ecd8 }
+
+.load-mark { fill: #101c26; stroke: white; stroke-width: 2.5 }
+.load-mark.underwater { fill: #d81e0e; stroke: #ffd2c9 }
