@@ -26,6 +26,18 @@ pub fn Grain.fly(edit self, wind: F64, ship: Ship, pose: Pose, cargo: Cargo) -> 
   none
 }
 
+pub data Arc { points: List<Vector>, landing: Landing }
+
+// The whole flight that a grain would have in still air, if the ship kept still too.
+pub fn arc(take grain: Grain, ship: Ship, pose: Pose, cargo: Cargo) -> Arc {
+  var points: List<Vector> = [grain.position]
+  loop {
+    landed = grain.fly(0.0, ship, pose, cargo)
+    points.push(grain.position)
+    if landed is some(landing) { return Arc { points, landing } }
+  }
+}
+
 // Inside a hold, grain that meets a wall runs down it.
 fn Grain.fall_inside(edit self, index: Size, ship: Ship, pose: Pose, cargo: Cargo) -> Landing? {
   hold = ship.holds[index]

@@ -27,6 +27,7 @@ const speed_per_force = 0.1
 
 pub data Aim { angle: Angle = 45, force: Force = 45, tenths: Tenths = 20 }
 
+pub fn Aim.seconds(self) -> F64 { F64(@tenths) / 10.0 }
 pub fn Aim.measures(self) -> Int { @tenths * measures_per_second / 10 }
 
 pub fn Aim.velocity(self) -> Vector {
@@ -52,11 +53,6 @@ pub fn Aim.through(self, point: Vector) -> Aim {
   speed = across / direction.x * (gravity / 2.0 / drop).sqrt()
   force = ((speed - idle_speed) / speed_per_force).round().to_int_clamped(min_force, max_force)
   Aim { ..self, angle, force }
-}
-
-// Where the middle of the stream would be after this long in still air.
-pub fn Aim.arc_at(self, seconds: F64) -> Vector {
-  pivot + @velocity() * seconds - at(0.0, gravity * seconds * seconds / 2.0)
 }
 
 // Each measure strays a little from the aim. That goes by its number, so there's no luck in it.

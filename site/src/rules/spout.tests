@@ -3,7 +3,11 @@ expect Aim { tenths: 23 }.measures() == 230
 expect Aim { angle: 75, force: 1, tenths: 30 }.nudged(angle: 1, force: -1, tenths: 2)
   == Aim { angle: 75, force: 1, tenths: 32 }
 
-test "the arc is a parabola" {
+fn Aim.arc_at(self, seconds: F64) -> Vector {
+  pivot + @velocity() * seconds - at(0.0, gravity * seconds * seconds / 2.0)
+}
+
+test "the angle and the force set the grain's velocity" {
   // A force of 40 is 10 m/s, so at 30° the grain rises at 5 m/s and crosses at 8.66.
   point = Aim { angle: 30, force: 40 }.arc_at(2.0)
   expect point.x.is_near(-14.5 + 17.32, 0.01) and point.y.is_near(8.0 + 10.0 - 19.6, 0.01)

@@ -1,6 +1,7 @@
 // One try at a job, from the first burst to the end of the swell.
 import ./cargo { Cargo }
 import ./crossing { Crossing }
+import ./flight { Arc, Grain }
 import ./job { Job }
 import ./pose { Pose, ticks_per_second }
 import ./sea { Sea, calm }
@@ -72,6 +73,10 @@ pub fn Voyage.set_aim(edit self, aim: Aim) {
   claim @has_sailed() == old @has_sailed()
 
   if @is_between_bursts() { @aim = aim }
+}
+
+pub fn Voyage.arc(self) -> Arc {
+  flight.arc(Grain { position: spout.pivot, velocity: @aim.velocity() }, @job.ship, @pose, @cargo)
 }
 
 // The last burst is cut short if the silo runs out.

@@ -2,15 +2,24 @@
 import ../harbor
 import ../rules/vector { at }
 import ./backdrop
+import ./jet
 import ./paths
 import ./quay { Quay }
 import ./vessel
 import ./water
 
-live job = harbor.voyage.job
-live cargo = harbor.voyage.cargo
-live pose = harbor.voyage.pose
+live job = harbor.job
+live cargo = harbor.cargo
+live pose = harbor.pose
 live sea = harbor.voyage.sea()
+
+// The pointer that's dragging the arc, if any.
+var dragging: Int? = none
+
+fn follow(event: PointerEvent) {
+  if @dragging != event.id { return }
+  harbor.set_aim(harbor.aim.through(paths.point_at(event.x / event.width, event.y / event.height)))
+}
 
 pub view Scene() {
   <svg
@@ -18,14 +27,26 @@ pub view Scene() {
     viewBox="{paths.left} {paths.top} {paths.width} {paths.height}"
     role="img"
     aria-label="The {@job.name} in cross-section"
+    class.aimable={harbor.can_aim}
+    on.pointerdown={
+      if event.button == 0 { @dragging = event.id }
+      follow(event)
+    }
+    on.pointermove={follow(event)}
+    on.pointerup={@dragging = none}
+    on.pointercancel={@dragging = none}
   >
     <Textures/>
     <backdrop.Sky/>
     <backdrop.FarShore/>
     <water.Behind sea={@sea}/>
     <Quay fullness={F64(@cargo.ashore) / F64(@cargo.supply)} lean_limit={@job.lean_limit}/>
+    <g class="spray"><jet.Kernels grains={harbor.voyage.spray.grains}/></g>
     <LadenShip/>
+    <g class="stream"><jet.Kernels grains={harbor.voyage.stream.airborne}/></g>
     <water.InFront sea={@sea}/>
+    if harbor.arc is some(arc) { <jet.Guide arc={arc}/> }
+    <jet.Spout angle={harbor.aim.angle} is_open={harbor.voyage.stream.unpoured > 0}/>
   </svg>
 }
 

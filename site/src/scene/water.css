@@ -1,7 +1,7 @@
 .shallow { stop-color: var(--sea) }
 .deep { stop-color: color-mix(in oklab, var(--sea) 35%, #06121f) }
 .distant { fill: color-mix(in oklab, var(--sea) 62%, var(--horizon)) }
-.tint { fill: var(--sea); opacity: 0.22 }
+.tint { fill: var(--sea); opacity: 0.14 }
 .waterline { fill: none; stroke: #eafcff; stroke-width: 1.5; opacity: 0.85 }
 
 .glints {

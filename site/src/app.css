@@ -1,0 +1,22 @@
+/* The page is no wider than lets the picture and the controls fit in the window together. */
+main {
+  display: grid;
+  grid-template-columns: minmax(0, 1fr) 20rem;
+  gap: 0.6rem;
+  max-width: max(58rem, (100dvh - 15.5rem) * 1.77 + 22.6rem);
+  margin-inline: auto;
+  padding: 0.6rem 1rem 2rem;
+  background: none;
+  outline: none;
+}
+
+header { grid-column: 1 / -1; display: flex; flex-wrap: wrap; align-items: center; gap: 0.25rem }
+h1 { margin: 0 auto 0 0; color: #fbeecb; font-size: 1.55rem }
+.dock, aside { display: grid; grid-template-columns: minmax(0, 1fr); gap: 0.6rem }
+.dock { align-content: start }
+.stage { position: relative; overflow: hidden; border-radius: 0.75rem }
+
+@media (width < 58rem) {
+  main { grid-template-columns: minmax(0, 1fr); padding-inline: 0.5rem }
+  aside { grid-template-columns: repeat(auto-fit, minmax(16rem, 1fr)) }
+}

@@ -1,0 +1,32 @@
+// Steps and readings that the page's tests share.
+import test_tabs { BrowserTab, css, open_tab, wait }
+
+pub fn open_game() -> BrowserTab {
+  tab = open_tab("/")
+  tab.set_frame_rate(4)
+  tab
+}
+
+pub fn aim(tab: BrowserTab, angle: Int, force: Int, tenths: Int) {
+  tab.type("Angle", "{angle}")
+  tab.type("Force", "{force}")
+  tab.type("Duration", "{tenths}")
+}
+
+// Pours a burst, and waits for the ship to settle.
+pub fn pour(tab: BrowserTab, angle: Int, force: Int, tenths: Int) {
+  aim(tab, angle, force, tenths)
+  tab.click(css("#pour"))
+  wait(20s)
+}
+
+// The measures that are aboard, spilled and ashore.
+pub fn tally(tab: BrowserTab) -> List<Text> { tab.texts(css(".tally dd")) }
+pub fn dials(tab: BrowserTab) -> List<Text> { tab.texts(css(".reading")) }
+
+// The numbers in an attribute, such as a path or a transform.
+pub fn numbers(tab: BrowserTab, selector: Str, attribute: Str) -> List<F64> {
+  text = tab.attribute(css(selector), attribute) else panic("there's no such attribute")
+  spaced = text.bytes.map(byte => if byte is '0'..='9' | '.' | '-' { byte } else { ' ' })
+  spaced.utf8_lossy().split(' ').list().filter_map(word => word.to_float())
+}
