@@ -1,10 +1,15 @@
 // The state of the game, and the clock that runs it.
+import widgets/dialog
 import ./rules/fleet
 import ./rules/pose { tick }
+import ./rules/score
 import ./rules/spout { Aim }
 import ./rules/voyage { Voyage }
 
 pub var voyage = Voyage(fleet.jobs[0])
+
+// A refusal stands until the cargo is next changed.
+pub var is_refused = false
 
 // Views read these parts, so that each is redrawn only when its own part changes.
 pub live job = @voyage.job
@@ -15,8 +20,40 @@ pub live aim = @voyage.aim
 pub live can_aim = @voyage.is_between_bursts()
 pub live arc = if @can_aim { some(@voyage.arc()) } else { none }
 
+pub live is_ready_to_sail =
+  @phase == :moored and @voyage.faults().is_empty() and score.is_met(:deliver, @voyage)
+
 pub fn set_aim(new_aim: Aim) { @voyage.set_aim(new_aim) }
-pub fn pour() { @voyage.pour() }
+
+pub fn pour() {
+  if @voyage.can_pour() { @is_refused = false }
+  @voyage.pour()
+}
+
+pub fn shovel_out(hold: Size) {
+  @is_refused = false
+  @voyage.shovel_out(hold)
+}
+
+pub action declare_ready() {
+  skip if running
+
+  if @phase != :moored { return }
+  shortfall = @job.goals.order - @cargo.aboard()
+  if shortfall > 0 and @voyage.faults().is_empty() {
+    detail = "She's {shortfall.with_noun("measure", "measures")} short, and will earn no stars."
+    if not await dialog.confirm(
+      "Sail without the full order?",
+      detail: detail,
+      accept: "Sail anyway",
+      decline: "Keep loading",
+    ) {
+      return
+    }
+  }
+
+  @is_refused = not @voyage.depart()
+}
 
 task run_clock {
   run while @voyage.is_moving()

@@ -20,8 +20,14 @@ pub fn pour(tab: BrowserTab, angle: Int, force: Int, tenths: Int) {
   wait(20s)
 }
 
+// Puts 400 measures in each of the Marigold's holds.
+pub fn load_marigold(tab: BrowserTab) {
+  for force in [15, 58, 36] { pour(tab, 30, force, 40) }
+}
+
 // The measures that are aboard, spilled and ashore.
 pub fn tally(tab: BrowserTab) -> List<Text> { tab.texts(css(".tally dd")) }
+pub fn survey(tab: BrowserTab) -> List<Text> { tab.texts(css(".survey dd")) }
 pub fn dials(tab: BrowserTab) -> List<Text> { tab.texts(css(".reading")) }
 
 // The numbers in an attribute, such as a path or a transform.

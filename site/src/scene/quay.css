@@ -6,6 +6,7 @@
 .shade { fill: #1d2a3a; opacity: 0.13 }
 .roof { fill: #b0402e }
 .pipe { fill: none; stroke: #5c6f7c; stroke-width: 14; stroke-linejoin: round }
+.rope { fill: none; stroke: #6b4f2c; stroke-width: 2.5 }
 .girders { fill: none; stroke: #33424e; stroke-width: 3.5; stroke-linejoin: round }
 
 .notice rect { fill: #fffaf0; stroke: #b0402e; stroke-width: 3 }

@@ -1,8 +1,10 @@
 // The quay, with its silo and the tower that carries the spout.
 import ../rules/spout
+import ../rules/vector { Vector, at }
 import ./paths
 
 const gauge_height = 170.0
+const bollard = at(-13.3, 2.1)
 
 // `fullness` is the share of the grain that's still in the silo.
 pub view Quay(fullness: F64, lean_limit: F64) {
@@ -49,4 +51,10 @@ view Tower() {
       d="M-9 8l-16 176M9 8l16 176M-12 40h24l-27 36h30l-33 36h36l-40 36h44l-47 36"
     />
   </g>
+}
+
+pub view Mooring(cleat: Vector) {
+  live sag = (bollard + cleat) / 2.0 - at(0.0, 1.2)
+
+  <path class="rope" d="M{paths.xy(bollard)}Q{paths.xy(@sag)} {paths.xy(cleat)}"/>
 }

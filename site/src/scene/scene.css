@@ -2,3 +2,6 @@
 .husks { stroke-width: 1.8; stroke-linecap: round }
 .aimable { cursor: crosshair; touch-action: none }
 .spray { opacity: 0.75 }
+
+.at-sea .shore { translate: -320px 0; transition: translate 1.4s ease-in }
+.at-sea .far-shore { translate: -60px 0; opacity: 0; transition: 1.4s ease-in }

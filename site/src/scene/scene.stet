@@ -4,7 +4,7 @@ import ../rules/vector { at }
 import ./backdrop
 import ./jet
 import ./paths
-import ./quay { Quay }
+import ./quay { Mooring, Quay }
 import ./vessel
 import ./water
 
@@ -27,6 +27,7 @@ pub view Scene() {
     viewBox="{paths.left} {paths.top} {paths.width} {paths.height}"
     role="img"
     aria-label="The {@job.name} in cross-section"
+    class.at-sea={harbor.voyage.has_sailed()}
     class.aimable={harbor.can_aim}
     on.pointerdown={
       if event.button == 0 { @dragging = event.id }
@@ -38,15 +39,22 @@ pub view Scene() {
   >
     <Textures/>
     <backdrop.Sky/>
-    <backdrop.FarShore/>
+    <g class="far-shore"><backdrop.FarShore/></g>
     <water.Behind sea={@sea}/>
-    <Quay fullness={F64(@cargo.ashore) / F64(@cargo.supply)} lean_limit={@job.lean_limit}/>
+    if harbor.phase is :moored | :pouring | :settling {
+      <Mooring cleat={@pose.to_world(at(-@job.ship.beam / 2.0, @job.ship.depth))}/>
+    }
+    <g class="shore">
+      <Quay fullness={F64(@cargo.ashore) / F64(@cargo.supply)} lean_limit={@job.lean_limit}/>
+    </g>
     <g class="spray"><jet.Kernels grains={harbor.voyage.spray.grains}/></g>
     <LadenShip/>
     <g class="stream"><jet.Kernels grains={harbor.voyage.stream.airborne}/></g>
     <water.InFront sea={@sea}/>
     if harbor.arc is some(arc) { <jet.Guide arc={arc}/> }
-    <jet.Spout angle={harbor.aim.angle} is_open={harbor.voyage.stream.unpoured > 0}/>
+    <g class="shore">
+      <jet.Spout angle={harbor.aim.angle} is_open={harbor.voyage.stream.unpoured > 0}/>
+    </g>
   </svg>
 }
 
@@ -56,12 +64,22 @@ view LadenShip() {
   <g class="ship" transform={paths.aboard(@pose)}>
     <vessel.Bridge ship={@ship} name={@job.name}/>
     <vessel.Hull ship={@ship}/>
-    for i, pile in @cargo.piles key i {
-      <vessel.Heap ship={@ship} hold={@ship.holds[i]} pile={pile}/>
+    <g>
+      for i, pile in @cargo.piles key i {
+        <vessel.Heap ship={@ship} hold={@ship.holds[i]} pile={pile}/>
+      }
+    </g>
+    if harbor.voyage.crossing is some(crossing) {
+      for i, pile in crossing.stow.piles key i {
+        <vessel.Battened ship={@ship} hold={@ship.holds[i]} stow={pile}/>
+      }
     }
     for side in [-1, 1] {
       mark = at(F64(side) * @ship.beam / 2.0, @ship.load_mark)
-      <vessel.LoadMark position={mark} is_underwater={@pose.to_world(mark).y < 0.0}/>
+      <vessel.LoadMark
+        position={mark}
+        is_underwater={not harbor.voyage.has_sailed() and @pose.to_world(mark).y < 0.0}
+      />
     }
   </g>
 }

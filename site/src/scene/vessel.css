@@ -16,6 +16,8 @@
 .deck { fill: #e7dcc3 }
 .space { fill: #2a211f }
 .coaming { fill: #fff6df; stroke: #101c26 }
+.cover { fill: #5d7a5a; stroke: #101c26 }
+.stow-line { fill: none; stroke: white; stroke-width: 2; stroke-dasharray: 5 4 }
 .hold-number { fill: #fff6df; font: 700 15px var(--font-sans); text-anchor: middle }
 
 .fitting { fill: #f4ecd8; stroke: #101c26; stroke-width: 1.5 }

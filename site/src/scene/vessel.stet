@@ -83,20 +83,29 @@ pub view Heap(ship: Ship, hold: Hold, pile: Pile) {
     .filter(point => hold.is_under_hatch(point.x))
     .map(point => at(point.x, max(point.y, ship.ceiling())))
 
-  <path
-    class="heap"
-    fill="url(#wheat)"
-    d={
-      filled(@below_deck, hold.left, hold.right(), floor_height)
-        + filled(@in_hatch, hold.hatch_left(), hold.hatch_right(), ship.ceiling())
-    }
-  />
+  <g class="heap" fill="url(#wheat)">
+    <path d={filled(@below_deck, hold.left, hold.right(), floor_height)}/>
+    <path d={filled(@in_hatch, hold.hatch_left(), hold.hatch_right(), ship.ceiling())}/>
+  </g>
 }
 
 // The shape that's under a line, between two walls and above a floor.
 fn filled(top: [Vector], left: F64, right: F64, floor: F64) -> Text {
   (first, last) = (top[0], top[top.size - 1])
   paths.polygon([at(left, floor), at(left, first.y)] + top + [at(right, last.y), at(right, floor)])
+}
+
+// At sea a hatch is covered, and a dashed line shows where the grain lay at the quay.
+pub view Battened(ship: Ship, hold: Hold, stow: Pile) {
+  live rim = ship.hatch_top()
+
+  <path
+    class="cover"
+    d={paths.box(hold.hatch_left() - 0.3, @rim, hold.hatch_right() + 0.3, @rim + 0.2)}
+  />
+  if 0 < stow.measures() < stow.capacity() {
+    <path class="stow-line" d={paths.line(surface(hold, stow))}/>
+  }
 }
 
 pub view LoadMark(position: Vector, is_underwater: Bool) {

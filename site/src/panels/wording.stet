@@ -1,0 +1,19 @@
+// Readings, put into words.
+
+// A lean that's just over the limit is rounded up, so that it never reads as if it were within it.
+pub fn lean(degrees: F64, limit: F64) -> Text {
+  size = if degrees.abs() > limit { max(degrees.abs(), limit + 0.1) } else { degrees.abs() }
+  if size < 0.05 { return "Level" }
+  "{size.to_fixed(1)}° {if degrees < 0.0 { "left" } else { "right" }}"
+}
+
+pub fn mark(height: F64) -> Text {
+  centimeters = (height * 100.0).floor().abs().to_fixed(0)
+  if height < 0.0 { "{centimeters} cm under" } else { "{centimeters} cm clear" }
+}
+
+expect lean(0.04, 3.0) == "Level"
+expect lean(2.99, 3.0) == "3.0° right"
+expect lean(-3.01, 3.0) == "3.1° left"
+expect mark(0.258) == "25 cm clear"
+expect mark(-0.001) == "1 cm under"
