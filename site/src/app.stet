@@ -1,10 +1,13 @@
 // Pour the Grain Ship: a game about loading a floating ship from a spout on the quay.
+import icons { Icon }
 import widgets/dialog
 import widgets/tooltips
 import ./harbor
 import ./panels/controls { Controls }
 import ./panels/holds { Holds }
 import ./panels/inspection { Inspection, Refusal }
+import ./panels/orders { Orders }
+import ./panels/report { Report }
 import ./panels/tally { Tally }
 import ./scene/scene { Scene }
 
@@ -12,16 +15,21 @@ view Page() {
   <main class="dark">
     <header>
       <h1>"Pour the Grain Ship"</h1>
+      <button class="ghost" on.click={harbor.start_over()}>
+        <Icon name={icons.rotate_ccw}/>"Start over"
+      </button>
     </header>
     <div class="dock">
       <div class="stage">
         <Scene/>
         if harbor.is_refused { <Refusal/> }
+        if harbor.verdict is some(verdict) { <Report verdict={verdict}/> }
       </div>
       <Controls/>
       <Holds/>
     </div>
     <aside>
+      <Orders/>
       <Tally/>
       <Inspection/>
     </aside>

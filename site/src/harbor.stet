@@ -17,6 +17,7 @@ pub live phase = @voyage.phase
 pub live cargo = @voyage.cargo
 pub live pose = @voyage.pose
 pub live aim = @voyage.aim
+pub live verdict = score.verdict(@voyage)
 pub live can_aim = @voyage.is_between_bursts()
 pub live arc = if @can_aim { some(@voyage.arc()) } else { none }
 
@@ -53,6 +54,24 @@ pub action declare_ready() {
   }
 
   @is_refused = not @voyage.depart()
+}
+
+pub action start_over() {
+  skip if running
+
+  is_underway = not @voyage.bursts.is_empty() and @verdict is none
+  if is_underway
+      and not await dialog.confirm(
+        "Give up on this load?",
+        accept: "Give up",
+        decline: "Carry on",
+      ) {
+    return
+  }
+
+  @voyage = Voyage(@job)
+  @is_refused = false
+  Window.focus("pour")
 }
 
 task run_clock {

@@ -1,4 +1,7 @@
-// Readings, put into words.
+// Readings and goals, put into words.
+import ../rules/job { Goals }
+import ../rules/score { Goal }
+import ../rules/voyage { Voyage }
 
 // A lean that's just over the limit is rounded up, so that it never reads as if it were within it.
 pub fn lean(degrees: F64, limit: F64) -> Text {
@@ -17,3 +20,21 @@ expect lean(2.99, 3.0) == "3.0° right"
 expect lean(-3.01, 3.0) == "3.1° left"
 expect mark(0.258) == "25 cm clear"
 expect mark(-0.001) == "1 cm under"
+
+pub fn terms(goal: Goal, goals: Goals) -> Text {
+  match goal {
+    :deliver => "Deliver {goals.order.with_commas()} measures"
+    :stay_put => "Let at most {goals.shifted} shift in the swell"
+    :work_neatly => "At most {goals.bursts} bursts and {goals.spilled} spilled"
+  }
+}
+
+pub fn standing(goal: Goal, voyage: Voyage) -> Text {
+  bursts = voyage.bursts.size.with_noun("burst", "bursts")
+  match goal {
+    :deliver => "{voyage.cargo.aboard().with_commas()} aboard"
+    :stay_put =>
+      voyage.crossing.map(crossing => "{crossing.shifted} shifted") else "Not tried at sea"
+    :work_neatly => "{bursts}, {voyage.cargo.spilled.with_commas()} spilled"
+  }
+}

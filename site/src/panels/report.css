@@ -1,0 +1,31 @@
+.report {
+  position: absolute;
+  inset: 1rem auto auto 1rem;
+  width: 16.5rem;
+  padding: 1rem;
+  border-radius: 0.5rem;
+  background: #fffaf0;
+  color: #22303b;
+  box-shadow: 0 0.5rem 2rem #0006;
+}
+
+h2 { margin: 0; font-size: 1.5rem }
+p { margin: 0.3rem 0 0.5rem }
+ul { margin: 0 0 0.7rem; padding: 0 }
+li { display: flex; gap: 0.5rem; align-items: center; margin: 0 }
+.star { color: #8b8577; font-size: 1.6rem; line-height: 1.15 }
+.earned { font-weight: 600 }
+.earned .star { color: #d9920a }
+.row { --gap: 0.5rem }
+
+@media (prefers-reduced-motion: no-preference) {
+  .earned .star { animation: pop 0.4s 0.2s backwards }
+  .earned:nth-child(2) .star { animation-delay: 0.45s }
+  .earned:nth-child(3) .star { animation-delay: 0.7s }
+}
+
+@keyframes pop { from { scale: 0 } 60% { scale: 1.5 } }
+
+@media (width < 40rem) {
+  .report { position: static; width: auto; border-radius: 0 }
+}

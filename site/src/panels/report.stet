@@ -1,0 +1,45 @@
+// How the voyage ended.
+import ../harbor
+import ../rules/score { Goal, Verdict }
+import ./wording
+
+table headline(verdict: Verdict) -> Str {
+  :held     => "The cargo held"
+  :shifted  => "The cargo shifted"
+  :short    => "She sailed short"
+  :capsized => "She capsized"
+  :swamped  => "Sunk at the quay"
+}
+
+live roll = "She rolled {(harbor.voyage.crossing?.worst_lean else 0.0).to_fixed(0)}°"
+
+fn story(verdict: Verdict) -> Text {
+  match verdict {
+    :held => "{@roll}, and came through safely."
+    :shifted => "{@roll}, and the loose grain ran. Full holds and level piles move least."
+    :short => "{@roll} and came through, but without the full order."
+    :capsized => "The swell rolled her over. A lighter, lower load would have steadied her."
+    :swamped => "The harbor poured in at an open hatch. Load both sides in turn."
+  }
+}
+
+pub view Report(verdict: Verdict) {
+  <section class="report light" aria-label="Result">
+    <h2>{headline(verdict)}</h2>
+    <p>{story(verdict)}</p>
+    <ul>
+      for goal in Goal.all {
+        is_earned = score.is_earned(goal, harbor.voyage)
+        <li class.earned={is_earned}>
+          <span class="star" role="img" aria-label={if is_earned { "Star" } else { "No star" }}>
+            if is_earned { "★" } else { "☆" }
+          </span>
+          <span class="result">{wording.standing(goal, harbor.voyage)}</span>
+        </li>
+      }
+    </ul>
+    <div class="row">
+      <button autofocus on.click={harbor.start_over()}>"Load her again"</button>
+    </div>
+  </section>
+}

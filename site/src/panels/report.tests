@@ -1,0 +1,57 @@
+import test_tabs { css, wait }
+import ../playing { load_marigold, open_game, pour, tally }
+
+with test_tabs
+
+test "a well loaded ship earns three stars" {
+  tab = open_game()
+  expect tab.texts(css(".terms")) == [
+    "Deliver 1,200 measures",
+    "Let at most 110 shift in the swell",
+    "At most 6 bursts and 100 spilled",
+  ]
+  load_marigold(tab)
+  expect tab.texts(css(".met .standing")) == ["1,200 aboard", "3 bursts, 0 spilled"]
+  tab.click("Declare her ready")
+  wait(5s)
+  expect tab.count(css(".report")) == 0 and tab.count(css(".stow-line")) == 3
+  wait(20s)
+  expect tab.is_visible("The cargo held")
+    and tab.is_visible("She rolled 17°, and came through safely.")
+  expect tab.texts(css(".earned .result")) == ["1,200 aboard", "98 shifted", "3 bursts, 0 spilled"]
+
+  tab.click("Load her again")
+  expect tally(tab) == ["0", "0", "2,000"] and tab.is_focused("Pour 200")
+}
+
+test "spilling too much costs a star" {
+  tab = open_game()
+  pour(tab, 45, 100, 11)
+  load_marigold(tab)
+  tab.click("Declare her ready")
+  wait(25s)
+  expect tab.texts(css("li:not(.earned) .result")) == ["4 bursts, 110 spilled"]
+}
+
+test "an empty ship earns nothing, though nothing in it can shift" {
+  tab = open_game()
+  tab.click("Declare her ready")
+  tab.click("Sail anyway")
+  wait(25s)
+  expect tab.is_visible("She sailed short") and tab.count(css(".earned")) == 0
+}
+
+test "starting over in the middle of a burst asks first, and leaves nothing behind" {
+  tab = open_game()
+  tab.click("Pour 200")
+  wait(2500ms)
+  tab.click("Start over")
+  tab.click("Carry on")
+  expect tab.is_visible("Pouring…")
+  tab.click("Start over")
+  tab.click("Give up")
+  wait(10s)
+  expect tally(tab) == ["0", "0", "2,000"]
+  pour(tab, 45, 45, 10)
+  expect tally(tab) == ["100", "0", "1,900"]
+}
