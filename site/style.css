@@ -14,6 +14,7 @@
 }
 
 html, body { background: #0f1b26 }
+dialog { background: var(--panel) }
 
 .panel { padding: 0.7rem 1rem; border-radius: 0.75rem; background: var(--panel) }
 

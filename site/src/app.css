@@ -12,6 +12,7 @@ main {
 
 header { grid-column: 1 / -1; display: flex; flex-wrap: wrap; align-items: center; gap: 0.25rem }
 h1 { margin: 0 auto 0 0; color: #fbeecb; font-size: 1.55rem }
+.total { color: var(--wheat) }
 .dock, aside { display: grid; grid-template-columns: minmax(0, 1fr); gap: 0.6rem }
 .dock { align-content: start }
 .stage { position: relative; overflow: hidden; border-radius: 0.75rem }

@@ -8,13 +8,23 @@ import ./panels/holds { Holds }
 import ./panels/inspection { Inspection, Refusal }
 import ./panels/orders { Orders }
 import ./panels/report { Report }
+import ./panels/roster { Roster }
 import ./panels/tally { Tally }
+import ./progress
+import ./rules/fleet
 import ./scene/scene { Scene }
+
+var is_choosing = false
 
 view Page() {
   <main class="dark">
     <header>
       <h1>"Pour the Grain Ship"</h1>
+      <button id="fleet" class="ghost" on.click={@is_choosing = true}>
+        <Icon name={icons.ship}/>
+        "Fleet"
+        <span class="total">"★ {progress.total}/{fleet.jobs.size * progress.max_stars}"</span>
+      </button>
       <button class="ghost" on.click={harbor.start_over()}>
         <Icon name={icons.rotate_ccw}/>"Start over"
       </button>
@@ -33,6 +43,7 @@ view Page() {
       <Tally/>
       <Inspection/>
     </aside>
+    if @is_choosing { <Roster on.close={@is_choosing = false}/> }
     <dialog.ConfirmDialog/>
     <tooltips.Tooltips/>
   </main>

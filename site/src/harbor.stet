@@ -1,12 +1,14 @@
 // The state of the game, and the clock that runs it.
 import widgets/dialog
+import ./progress
 import ./rules/fleet
 import ./rules/pose { tick }
 import ./rules/score
 import ./rules/spout { Aim }
 import ./rules/voyage { Voyage }
 
-pub var voyage = Voyage(fleet.jobs[0])
+pub var job_number: Size = progress.next_job()
+pub var voyage = Voyage(fleet.jobs[@job_number])
 
 // A refusal stands until the cargo is next changed.
 pub var is_refused = false
@@ -56,7 +58,9 @@ pub action declare_ready() {
   @is_refused = not @voyage.depart()
 }
 
-pub action start_over() {
+pub fn start_over() { begin(@job_number) }
+
+pub action begin(number: Size) {
   skip if running
 
   is_underway = not @voyage.bursts.is_empty() and @verdict is none
@@ -69,7 +73,8 @@ pub action start_over() {
     return
   }
 
-  @voyage = Voyage(@job)
+  @job_number = number
+  @voyage = Voyage(fleet.jobs[number])
   @is_refused = false
   Window.focus("pour")
 }
@@ -90,4 +95,10 @@ task run_clock {
       owed -= tick
     }
   }
+}
+
+task keep_stars {
+  run while @phase == :arrived
+
+  progress.record(@job.name, score.stars(@voyage))
 }

@@ -4,9 +4,9 @@ import ../harbor
 import ../rules/spout { Aim }
 
 live target = match harbor.arc?.landing {
-  some(:in_hold(hold, _)) if harbor.cargo.piles[hold].is_full() => "Hold {hold + 1} is already full"
+  some(:in_hold(hold, _)) if harbor.cargo.piles[hold].is_full() => "Hold {hold + 1} is full"
   some(:in_hold(hold, _)) => "Aimed at hold {hold + 1}"
-  some(:on_ship) => "Aimed wide of the hatches"
+  some(:on_ship) => "Misses the hatches"
   some(:in_water) => "Aimed at the water"
   none => "The spout is locked"
 }
@@ -56,7 +56,10 @@ pub view Controls() {
           "Pour {harbor.voyage.next_burst_measures()}"
         }
       </button>
-      <small class="target">{@target}</small>
+      <small class="target">
+        {@target}
+        if harbor.can_aim and harbor.voyage.wind() != 0 { ", in still air" }
+      </small>
     </div>
   </section>
 }

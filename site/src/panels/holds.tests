@@ -33,7 +33,7 @@ test "each hold shows what it has, in figures and in the picture" {
   }
 
   tab.type("Force", "38")
-  expect tab.is_visible("Hold 2 is already full")
+  expect tab.is_visible("Hold 2 is full")
   tab.click("Shovel out hold 2")
   expect tab.texts(css(".stowed")) == ["100", "679", "0"]
 }

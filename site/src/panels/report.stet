@@ -1,5 +1,7 @@
 // How the voyage ended.
 import ../harbor
+import ../progress
+import ../rules/fleet
 import ../rules/score { Goal, Verdict }
 import ./wording
 
@@ -24,6 +26,8 @@ fn story(verdict: Verdict) -> Text {
 }
 
 pub view Report(verdict: Verdict) {
+  live has_next = verdict is :held | :shifted and harbor.job_number + 1 < fleet.jobs.size
+
   <section class="report light" aria-label="Result">
     <h2>{headline(verdict)}</h2>
     <p>{story(verdict)}</p>
@@ -38,8 +42,16 @@ pub view Report(verdict: Verdict) {
         </li>
       }
     </ul>
+    if fleet.jobs.all(job => progress.best(job.name) > 0) {
+      <p>"The whole fleet has sailed, for {progress.total} stars."</p>
+    }
     <div class="row">
-      <button autofocus on.click={harbor.start_over()}>"Load her again"</button>
+      if @has_next {
+        <button class="primary" autofocus on.click={harbor.begin(harbor.job_number + 1)}>
+          "Next ship"
+        </button>
+      }
+      <button autofocus={not @has_next} on.click={harbor.start_over()}>"Load her again"</button>
     </div>
   </section>
 }

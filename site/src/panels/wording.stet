@@ -15,6 +15,10 @@ pub fn mark(height: F64) -> Text {
   if height < 0.0 { "{centimeters} cm under" } else { "{centimeters} cm clear" }
 }
 
+pub fn wind(knots: Int) -> Text {
+  if knots == 0 { "Calm" } else if knots < 0 { "← {-knots} kn" } else { "{knots} kn →" }
+}
+
 expect lean(0.04, 3.0) == "Level"
 expect lean(2.99, 3.0) == "3.0° right"
 expect lean(-3.01, 3.0) == "3.1° left"

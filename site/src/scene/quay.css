@@ -12,3 +12,6 @@
 .notice rect { fill: #fffaf0; stroke: #b0402e; stroke-width: 3 }
 .notice text { fill: #222c35; font: 700 11px var(--font-sans); text-anchor: middle }
 .notice .posted { font-size: 20px }
+
+.sock { transition: rotate 0.8s }
+.wind { fill: white; font: 700 18px var(--font-sans); text-anchor: middle }

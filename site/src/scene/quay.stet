@@ -1,4 +1,5 @@
 // The quay, with its silo and the tower that carries the spout.
+import ../panels/wording
 import ../rules/spout
 import ../rules/vector { Vector, at }
 import ./paths
@@ -57,4 +58,18 @@ pub view Mooring(cleat: Vector) {
   live sag = (bollard + cleat) / 2.0 - at(0.0, 1.2)
 
   <path class="rope" d="M{paths.xy(bollard)}Q{paths.xy(@sag)} {paths.xy(cleat)}"/>
+}
+
+// The sock hangs straight down in a calm, and stands out downwind as the wind rises.
+pub view Windsock(knots: Int) {
+  <g transform="translate(-556 -412)">
+    <path class="girders" d="M0-3v54"/>
+    <g class="sock" style.rotate="{(-knots * 10).clamp(-88, 88)}deg">
+      <path fill="#e2552f" d="M-8 2h16l-4 44h-8z"/>
+      <path fill="#fffaf0" d="M-7.2 11h14.4l-.8 9h-12.8zM-5.6 29h11.2l-.8 9h-9.6z"/>
+    </g>
+    if knots != 0 {
+      <text class="wind" y="-14">"Wind {wording.wind(knots)}"</text>
+    }
+  </g>
 }

@@ -4,7 +4,7 @@ import ../rules/vector { at }
 import ./backdrop
 import ./jet
 import ./paths
-import ./quay { Mooring, Quay }
+import ./quay { Mooring, Quay, Windsock }
 import ./vessel
 import ./water
 
@@ -45,6 +45,7 @@ pub view Scene() {
       <Mooring cleat={@pose.to_world(at(-@job.ship.beam / 2.0, @job.ship.depth))}/>
     }
     <g class="shore">
+      <Windsock knots={harbor.voyage.wind()}/>
       <Quay fullness={F64(@cargo.ashore) / F64(@cargo.supply)} lean_limit={@job.lean_limit}/>
     </g>
     <g class="spray"><jet.Kernels grains={harbor.voyage.spray.grains}/></g>

@@ -1,0 +1,76 @@
+import test_tabs { BrowserTab, css, wait }
+import ../playing { load_marigold, open_game, pour, tally }
+
+with test_tabs
+
+fn choose(tab: BrowserTab, ship: Str) {
+  tab.click(css("#fleet"))
+  tab.click(ship)
+}
+
+fn sail(tab: BrowserTab) {
+  tab.click("Declare her ready")
+  wait(25s)
+}
+
+test "stars are kept, and a worse try doesn't take them away" {
+  tab = open_game()
+  load_marigold(tab)
+  sail(tab)
+  tab.click("Next ship")
+  expect tab.is_visible("Deliver 1,340 measures") and tab.is_visible("★ 3/18")
+  tab.reload()
+  expect tab.is_visible("Deliver 1,340 measures")
+
+  choose(tab, "Marigold, 3 stars")
+  pour(tab, 45, 100, 11)
+  load_marigold(tab)
+  sail(tab)
+  expect tab.count(css(".earned")) == 2 and tab.is_visible("★ 3/18")
+}
+
+test "two tabs that sail at once keep each other's stars" {
+  (first, second) = (open_game(), open_game())
+  load_marigold(first)
+  choose(second, "Crooked Meg, 0 stars")
+  for (force, tenths) in [(41, 45), (65, 31), (40, 45), (61, 30)] {
+    pour(second, 30, force, tenths)
+  }
+
+  first.click("Declare her ready")
+  sail(second)
+  expect first.is_visible("★ 6/18") and second.is_visible("★ 6/18")
+}
+
+test "saved stars that make no sense are ignored" {
+  tab = open_game()
+  tab.store(:local, "grain-ship", `{"best": {"Marigold": 7}}`)
+  tab.reload()
+  expect tab.is_visible("★ 0/18")
+  choose(tab, "Marigold, 0 stars")
+}
+
+test "changing ships part way through a load asks first" {
+  tab = open_game()
+  pour(tab, 45, 45, 10)
+  choose(tab, "Empress, 0 stars")
+  tab.click("Carry on")
+  expect tally(tab) == ["100", "0", "1,900"]
+  choose(tab, "Empress, 0 stars")
+  tab.click("Give up")
+  expect tally(tab) == ["0", "0", "2,800"] and tab.count(css(".heap")) == 5
+  choose(tab, "Marigold, 0 stars")
+  expect tab.count(css(".heap")) == 3
+}
+
+test "the wind that's shown is the one that the next burst meets" {
+  tab = open_game()
+  choose(tab, "Kittiwake, 0 stars")
+  expect tab.texts(css(".wind")) == ["Wind 6 kn →"]
+  tab.click("Pour 200")
+  wait(1s)
+  expect tab.texts(css(".wind")) == ["Wind 6 kn →"]
+  wait(10s)
+  pour(tab, 45, 45, 1)
+  expect tab.texts(css(".wind")) == ["Wind ← 5 kn"]
+}
