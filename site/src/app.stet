@@ -3,9 +3,11 @@ import icons { Icon }
 import widgets/dialog
 import widgets/tooltips
 import ./harbor
+import ./panels/advice { Advice }
 import ./panels/controls { Controls }
 import ./panels/holds { Holds }
 import ./panels/inspection { Inspection, Refusal }
+import ./panels/logbook { Logbook }
 import ./panels/orders { Orders }
 import ./panels/report { Report }
 import ./panels/roster { Roster }
@@ -14,16 +16,21 @@ import ./progress
 import ./rules/fleet
 import ./scene/scene { Scene }
 
-var is_choosing = false
+type Popup = roster | logbook
+
+var popup: Popup? = none
 
 view Page() {
   <main class="dark">
     <header>
       <h1>"Pour the Grain Ship"</h1>
-      <button id="fleet" class="ghost" on.click={@is_choosing = true}>
+      <button id="fleet" class="ghost" on.click={@popup = :roster}>
         <Icon name={icons.ship}/>
         "Fleet"
         <span class="total">"★ {progress.total}/{fleet.jobs.size * progress.max_stars}"</span>
+      </button>
+      <button class="ghost" on.click={@popup = :logbook}>
+        <Icon name={icons.book_open}/>"Logbook"
       </button>
       <button class="ghost" on.click={harbor.start_over()}>
         <Icon name={icons.rotate_ccw}/>"Start over"
@@ -33,7 +40,7 @@ view Page() {
       <div class="stage">
         <Scene/>
         if harbor.is_refused { <Refusal/> }
-        if harbor.verdict is some(verdict) { <Report verdict={verdict}/> }
+        if harbor.verdict is some(verdict) { <Report verdict={verdict}/> } else { <Advice/> }
       </div>
       <Controls/>
       <Holds/>
@@ -43,7 +50,12 @@ view Page() {
       <Tally/>
       <Inspection/>
     </aside>
-    if @is_choosing { <Roster on.close={@is_choosing = false}/> }
+    if @popup is some(popup) {
+      match popup {
+        :roster => <Roster on.close={@popup = none}/>
+        :logbook => <Logbook on.close={@popup = none}/>
+      }
+    }
     <dialog.ConfirmDialog/>
     <tooltips.Tooltips/>
   </main>

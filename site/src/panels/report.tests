@@ -55,3 +55,17 @@ test "starting over in the middle of a burst asks first, and leaves nothing behi
   pour(tab, 45, 45, 10)
   expect tally(tab) == ["100", "0", "1,900"]
 }
+
+test "a ship that's sunk in the middle of a burst still has all its grain accounted for" {
+  tab = open_game()
+  tab.click(css("#fleet"))
+  tab.click("Heron, 0 stars")
+  for (force, tenths) in [(68, 20), (64, 23), (48, 60)] { pour(tab, 30, force, tenths) }
+  expect tab.is_visible("Sunk at the quay") and tab.count(css(".earned")) == 0
+
+  // All that left the silo is now spilled, whether the logbook has it as landing or as missing.
+  tab.click("Logbook")
+  logged = tab.texts(css(".logbook td:nth-child(n + 6)")).sum(text => text.to_int() else 0)
+  expect 200 + 230 < logged < 200 + 230 + 600
+  expect tally(tab) == ["0", logged.with_commas(), (2000 - logged).with_commas()]
+}

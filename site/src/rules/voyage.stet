@@ -61,11 +61,12 @@ pub fn Voyage.is_between_bursts(self) -> Bool { @phase is :moored | :settling }
 pub fn Voyage.is_moving(self) -> Bool { @phase is :pouring | :settling | :at_sea | :sinking }
 pub fn Voyage.can_pour(self) -> Bool { @is_between_bursts() and @cargo.ashore > 0 }
 
-// The wind for the burst that's pouring, or else for the next one.
-pub fn Voyage.wind(self) -> Int {
-  finished = if @phase == :pouring { @bursts.size - 1 } else { @bursts.size }
-  @job.winds[finished % @job.winds.size]
+pub fn Voyage.finished_bursts(self) -> Size {
+  if @phase == :pouring { @bursts.size - 1 } else { @bursts.size }
 }
+
+// The wind for the burst that's pouring, or else for the next one.
+pub fn Voyage.wind(self) -> Int { @job.winds[@finished_bursts() % @job.winds.size] }
 
 pub fn Voyage.set_aim(edit self, aim: Aim) {
   claim if old @stream.pending() > 0 { @aim == old @aim }
@@ -188,6 +189,7 @@ fn Voyage.is_swamped(self) -> Bool {
 }
 
 fn Voyage.founder(edit self) {
+  if @phase == :pouring { @bursts[@bursts.size - 1].spilled += @stream.airborne.size }
   @stream.abandon(edit @cargo, edit @spray)
   @phase = :sinking
 }

@@ -1,0 +1,29 @@
+.advice {
+  position: absolute;
+  inset: auto 0.5rem 0.4rem;
+  width: fit-content;
+  margin: 0 auto;
+  padding: 0.2rem 1rem;
+  border-radius: 1rem;
+  background: #0d1720c8;
+  color: #fbeecb;
+  font-size: 0.95rem;
+  text-align: center;
+  pointer-events: none;
+}
+
+.silent { opacity: 0 }
+
+/* On a phone it goes below the picture, and keeps its room so that the controls don't jump. */
+@media (width < 40rem) {
+  .advice {
+    position: static;
+    align-content: center;
+    width: auto;
+    min-height: 3rem;
+    border-radius: 0;
+    background: var(--panel);
+    font-size: 0.85rem;
+    opacity: 1;
+  }
+}

@@ -1,0 +1,32 @@
+// A line under the picture that says what the last burst did, and what to do next.
+import ../harbor
+import ../rules/voyage { Voyage }
+
+fn next_step(voyage: Voyage) -> Text {
+  shortfall = voyage.job.goals.order - voyage.cargo.aboard()
+  (low, high) = if voyage.pose.lean < 0.0 { ("left", "right") } else { ("right", "left") }
+  if shortfall > voyage.cargo.ashore {
+    "There's too little left to fill the order, so you may want to start over."
+  } else if voyage.faults().has(:leans_too_far) {
+    "She leans {low}, and needs weight on the {high}."
+  } else if voyage.faults().has(:mark_underwater) {
+    "Her mark is under. Level her, or shovel some out."
+  } else if shortfall > 0 {
+    "{shortfall.with_commas()} to go."
+  } else {
+    "She's fit to sail."
+  }
+}
+
+fn advice(voyage: Voyage) -> Text {
+  if not voyage.is_between_bursts() { return "" }
+  burst = voyage.bursts.last() else return "Drag in the sky to aim at a hatch, then pour."
+  outcome = "{burst.stowed} in, {burst.spilled} spilled."
+  "{outcome} {if voyage.phase == :moored { next_step(voyage) } else { "She's settling…" }}"
+}
+
+pub view Advice() {
+  live text = advice(harbor.voyage)
+
+  <p class="advice" class.silent={@text.is_empty()} role="status">{@text}</p>
+}

@@ -1,0 +1,28 @@
+import test_tabs { BrowserTab, css }
+import ../playing { open_game, pour }
+
+with test_tabs
+
+fn said(tab: BrowserTab) -> Text { tab.texts(css(".advice")).join("") }
+
+test "the advice follows the loading" {
+  tab = open_game()
+  expect said(tab) == "Drag in the sky to aim at a hatch, then pour."
+  pour(tab, 30, 15, 40)
+  expect said(tab) == "400 in, 0 spilled. She leans left, and needs weight on the right."
+  pour(tab, 30, 58, 40)
+  expect said(tab) == "400 in, 0 spilled. 400 to go."
+  pour(tab, 30, 36, 40)
+  expect said(tab) == "400 in, 0 spilled. She's fit to sail."
+  pour(tab, 30, 35, 29)
+  pour(tab, 30, 54, 4)
+  expect said(tab) == "40 in, 0 spilled. Her mark is under. Level her, or shovel some out."
+}
+
+test "the advice says when the order can no longer be filled" {
+  tab = open_game()
+  for _ in 0..2 { pour(tab, 45, 100, 40) }
+  expect said(tab) == "0 in, 400 spilled. 1,200 to go."
+  pour(tab, 45, 100, 1)
+  expect said(tab).contains("too little left")
+}
