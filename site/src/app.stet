@@ -3,8 +3,10 @@ import icons { Icon }
 import widgets/dialog
 import widgets/tooltips
 import ./harbor
+import ./keys
 import ./panels/advice { Advice }
 import ./panels/controls { Controls }
+import ./panels/help { Help }
 import ./panels/holds { Holds }
 import ./panels/inspection { Inspection, Refusal }
 import ./panels/logbook { Logbook }
@@ -16,12 +18,12 @@ import ./progress
 import ./rules/fleet
 import ./scene/scene { Scene }
 
-type Popup = roster | logbook
+type Popup = roster | logbook | help
 
 var popup: Popup? = none
 
 view Page() {
-  <main class="dark">
+  <main class="dark" on.keydown={keys.press(event)}>
     <header>
       <h1>"Pour the Grain Ship"</h1>
       <button id="fleet" class="ghost" on.click={@popup = :roster}>
@@ -29,12 +31,9 @@ view Page() {
         "Fleet"
         <span class="total">"★ {progress.total}/{fleet.jobs.size * progress.max_stars}"</span>
       </button>
-      <button class="ghost" on.click={@popup = :logbook}>
-        <Icon name={icons.book_open}/>"Logbook"
-      </button>
-      <button class="ghost" on.click={harbor.start_over()}>
-        <Icon name={icons.rotate_ccw}/>"Start over"
-      </button>
+      <Tool label="Logbook" on.click={@popup = :logbook}><Icon name={icons.book_open}/></Tool>
+      <Tool label="Start over" on.click={harbor.start_over()}><Icon name={icons.rotate_ccw}/></Tool>
+      <Tool label="How to play" on.click={@popup = :help}><Icon name={icons.life_buoy}/></Tool>
     </header>
     <div class="dock">
       <div class="stage">
@@ -53,10 +52,18 @@ view Page() {
     if @popup is some(popup) {
       match popup {
         :roster => <Roster on.close={@popup = none}/>
+        :help => <Help on.close={@popup = none}/>
         :logbook => <Logbook on.close={@popup = none}/>
       }
     }
     <dialog.ConfirmDialog/>
     <tooltips.Tooltips/>
   </main>
+}
+
+// On a phone, only the icon shows.
+view Tool(label: Str, children: view(), ...button) {
+  <button class="ghost" aria-label={label} ...>
+    children()<span class="wide-only">{label}</span>
+  </button>
 }

@@ -77,6 +77,7 @@ view Dial(name: Str, reading: Str, low: Int, high: Int, setting: Int, on.turn: I
       disabled={not harbor.can_aim}
       value={setting}
       on.input={on.turn(value)}
+      on.keydown={if event.key.starts_with("Arrow") { event.stop_propagation() }}
     />
   </label>
 }

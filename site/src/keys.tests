@@ -1,0 +1,43 @@
+import test_tabs { wait }
+import ./playing { dials, open_game, tally }
+
+with test_tabs
+
+test "the keys aim and pour, and do nothing during a burst" {
+  tab = open_game()
+  for key in ["up", "up", "down", "right", "right", "right", "left", "s", "s", "l"] {
+    tab.press(key)
+  }
+
+  expect dials(tab) == ["46°", "47%", "1.9 s"]
+  tab.press("p")
+  wait(1s)
+  for key in ["up", "right", "l", "p", "r"] { tab.press(key) }
+  wait(20s)
+  expect dials(tab) == ["46°", "47%", "1.9 s"] and tally(tab) == ["190", "0", "1,810"]
+
+  // The question is about the cargo as it is, so nothing can be poured behind it.
+  tab.press("r")
+  tab.press("p")
+  wait(10s)
+  expect tab.is_visible("Sail without the full order?") and tally(tab) == ["190", "0", "1,810"]
+}
+
+test "a slider that has the focus keeps the arrow keys for itself" {
+  tab = open_game()
+  tab.press_in("Duration", "right")
+  expect dials(tab) == ["45°", "45%", "2.1 s"]
+  tab.press("p")
+  wait(20s)
+  expect tally(tab) == ["210", "0", "1,790"]
+  tab.press("p")
+  expect tab.is_visible("Pouring…")
+}
+
+test "the help lists the keys" {
+  tab = open_game()
+  tab.click("How to play")
+  expect tab.is_visible("Raise the spout")
+  tab.press("escape")
+  expect not tab.is_visible("Raise the spout")
+}

@@ -1,0 +1,30 @@
+// How to play.
+import widgets/dialog
+import widgets/shortcuts
+import ../keys
+import ../rules/spout { measures_per_second }
+
+pub view Help(on.close) {
+  <dialog.Dialog class="help" aria-label="How to play" on.close={on.close()}>
+    <h2>"How to play"</h2>
+    <ol>
+      <li>
+        <b>"Aim, and pour. "</b>
+        "Drag in the sky, or use the sliders. The spout throws {measures_per_second} measures a second, "
+        "and is locked until the last one lands. The ship moves meanwhile, so allow for that."
+      </li>
+      <li>
+        <b>"Satisfy the harbor master. "</b>
+        "She can't leave if she leans past the posted limit, or if the line through the ring on "
+        "either side is underwater. Grain that you shovel out counts as spilled."
+      </li>
+      <li>
+        <b>"Ride the swell. "</b>
+        "Steep heaps in wide holds slide the most, and a full hold can't shift at all. Deliver the "
+        "order for one star, and meet the other two goals for the rest."
+      </li>
+    </ol>
+    <shortcuts.Sheet commands={keys.commands}/>
+    <footer><button on.click={on.close()}>"Close"</button></footer>
+  </dialog.Dialog>
+}
