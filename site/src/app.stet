@@ -17,6 +17,7 @@ import ./panels/tally { Tally }
 import ./progress
 import ./rules/fleet
 import ./scene/scene { Scene }
+import ./sound
 
 type Popup = roster | logbook | help
 
@@ -34,6 +35,7 @@ view Page() {
       <Tool label="Logbook" on.click={@popup = :logbook}><Icon name={icons.book_open}/></Tool>
       <Tool label="Start over" on.click={harbor.start_over()}><Icon name={icons.rotate_ccw}/></Tool>
       <Tool label="How to play" on.click={@popup = :help}><Icon name={icons.life_buoy}/></Tool>
+      <sound.Switch/>
     </header>
     <div class="dock">
       <div class="stage">
