@@ -4,6 +4,9 @@ import test_tabs { BrowserTab, css, open_tab, wait }
 pub fn open_game() -> BrowserTab {
   tab = open_tab("/")
   tab.set_frame_rate(4)
+
+  // Sound would move every test to Chromium, which is far slower. sound.tests turns it on.
+  tab.store(:local, "grain-ship-muted", "true")
   tab
 }
 

@@ -4,9 +4,7 @@ import ./playing { load_marigold, open_game, pour }
 test "muting part way through upsets nothing, and is remembered" with test_tabs {
   set_time_limit(120s)
   tab = open_game()
-
-  // Asking about layout moves the test to Chromium, which has Web Audio.
-  expect tab.bounding_box("Mute").width > 0.0
+  tab.click("Mute")
   pour(tab, 45, 100, 1)
   tab.click("Mute")
   tab.click("Mute")
