@@ -66,3 +66,15 @@ test "dragging puts the top of the arc under the pointer, but only between burst
   tab.pointer_down()
   expect dials(tab) == ["45°", "80%", "2.0 s"]
 }
+
+test "the forces' arrows are in line when the ship is at rest" {
+  tab = open_game()
+  tab.click("Forces")
+
+  // She draws 1.43 m, and her center of weight is 2.4 m above her keel.
+  expect numbers(tab, ".weight", "transform")[1].is_near(-29.0, 0.2)
+  expect numbers(tab, ".lift", "transform")[1].is_near(21.0, 0.2)
+  pour(tab, 30, 15, 40)
+  weight_x = numbers(tab, ".weight", "transform")[0]
+  expect weight_x < -30.0 and numbers(tab, ".lift", "transform")[0].is_near(weight_x, 0.15)
+}

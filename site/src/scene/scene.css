@@ -5,3 +5,12 @@
 
 .at-sea .shore { translate: -320px 0; transition: translate 1.4s ease-in }
 .at-sea .far-shore { translate: -60px 0; opacity: 0; transition: 1.4s ease-in }
+
+.forces-switch {
+  position: absolute;
+  inset: 0.5rem 0.5rem auto auto;
+  padding: 0.2rem 0.7rem 0.2rem 0.35rem;
+  border-radius: 1rem;
+  background: #0d1720a0;
+  font-size: 0.8rem;
+}

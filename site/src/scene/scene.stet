@@ -2,6 +2,7 @@
 import ../harbor
 import ../rules/vector { at }
 import ./backdrop
+import ./forces { Forces }
 import ./jet
 import ./paths
 import ./quay { Mooring, Quay, Windsock }
@@ -15,6 +16,7 @@ live sea = harbor.voyage.sea()
 
 // The pointer that's dragging the arc, if any.
 var dragging: Int? = none
+var shows_forces = false
 
 fn follow(event: PointerEvent) {
   if @dragging != event.id { return }
@@ -52,11 +54,16 @@ pub view Scene() {
     <LadenShip/>
     <g class="stream"><jet.Kernels grains={harbor.voyage.stream.airborne}/></g>
     <water.InFront sea={@sea}/>
+    if @shows_forces { <Forces voyage={harbor.voyage}/> }
     if harbor.arc is some(arc) { <jet.Guide arc={arc}/> }
     <g class="shore">
       <jet.Spout angle={harbor.aim.angle} is_open={harbor.voyage.stream.unpoured > 0}/>
     </g>
   </svg>
+  <label class="forces-switch">
+    <input type="checkbox" role="switch" checked={edit @shows_forces}/>
+    "Forces"
+  </label>
 }
 
 view LadenShip() {
