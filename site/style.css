@@ -14,7 +14,8 @@
 }
 
 html, body { background: #0f1b26 }
-dialog { background: var(--panel) }
+h2 { font-family: var(--font-heading) }
+main { --secondary: light-dark(#ebe0c6, #2a3d4f); --popover: var(--panel) }
 
 .panel { padding: 0.7rem 1rem; border-radius: 0.75rem; background: var(--panel) }
 
@@ -23,7 +24,7 @@ dialog { background: var(--panel) }
   justify-content: space-between;
   align-items: baseline;
   margin: 0 0 0.45rem;
-  font-size: 1.15rem;
+  font-size: 1.25rem;
 }
 
 .panel h2 small { color: var(--faint); font: 0.8rem var(--font-sans); letter-spacing: 0 }

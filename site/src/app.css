@@ -15,9 +15,15 @@ h1 { margin: 0 auto 0 0; color: #fbeecb; font-size: 1.55rem }
 .total { color: var(--wheat) }
 .dock, aside { display: grid; grid-template-columns: minmax(0, 1fr); gap: 0.6rem }
 .dock { align-content: start }
+aside { grid-template-rows: 1fr auto auto }
 .stage { position: relative; overflow: hidden; border-radius: 0.75rem }
 
 @media (width < 58rem) {
   main { grid-template-columns: minmax(0, 1fr); padding-inline: 0.5rem }
-  aside { grid-template-columns: repeat(auto-fit, minmax(16rem, 1fr)) }
+  aside { grid-template-columns: repeat(auto-fit, minmax(16rem, 1fr)); grid-template-rows: none }
+}
+
+@media (width < 40rem) {
+  header { justify-content: space-between }
+  h1 { width: 100%; text-align: center }
 }

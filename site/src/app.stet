@@ -38,7 +38,7 @@ view Page() {
       <sound.Switch/>
     </header>
     <div class="dock">
-      <div class="stage">
+      <div id="stage" class="stage">
         <Scene/>
         if harbor.is_refused { <Refusal/> }
         if harbor.verdict is some(verdict) { <Report verdict={verdict}/> } else { <Advice/> }

@@ -78,3 +78,38 @@ test "the forces' arrows are in line when the ship is at rest" {
   weight_x = numbers(tab, ".weight", "transform")[0]
   expect weight_x < -30.0 and numbers(tab, ".lift", "transform")[0].is_near(weight_x, 0.15)
 }
+
+test "the page fits a phone, even with five holds" {
+  tab = open_game()
+  tab.resize(360, 740)
+  tab.click(css("#fleet"))
+  tab.click("Empress, 0 stars")
+  expect not tab.overflows_horizontally(css("html"))
+}
+
+test "on a phone, a refusal is scrolled into view" {
+  tab = open_game()
+  tab.resize(360, 600)
+  tab.click(css("#fleet"))
+  tab.click("Crooked Meg, 0 stars")
+  tab.click("Declare her ready")
+  expect tab.bounding_box(css(".refusal")).y >= 0.0
+}
+
+// The hatch swings out from under this burst part way through, so its timing matters.
+fn tally_at(frame_rate: Int) -> List<Text> {
+  tab = open_game()
+  tab.set_frame_rate(frame_rate)
+  pour(tab, 45, 27, 60)
+  tally(tab)
+}
+
+test "a burst comes out the same at any frame rate" {
+  smooth = tally_at(60)
+  expect smooth == tally_at(4) and not smooth.has("0")
+}
+
+test "random use doesn't break the page" {
+  set_time_limit(120s)
+  open_game().run_random_steps(60)
+}

@@ -56,6 +56,9 @@ pub action declare_ready() {
   }
 
   @is_refused = not @voyage.depart()
+
+  // On a phone, the button is a long way below the picture that shows the answer.
+  Window.scroll_into_view("stage")
 }
 
 pub fn start_over() { begin(@job_number) }

@@ -20,7 +20,9 @@ fn next_step(voyage: Voyage) -> Text {
 
 fn advice(voyage: Voyage) -> Text {
   if not voyage.is_between_bursts() { return "" }
-  burst = voyage.bursts.last() else return "Drag in the sky to aim at a hatch, then pour."
+  burst = voyage.bursts.last()
+    else return "She needs {voyage.job.goals.order.with_commas()} measures. Drag in the sky to aim, then pour."
+
   outcome = "{burst.stowed} in, {burst.spilled} spilled."
   "{outcome} {if voyage.phase == :moored { next_step(voyage) } else { "She's settling…" }}"
 }

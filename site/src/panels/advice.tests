@@ -7,7 +7,7 @@ fn said(tab: BrowserTab) -> Text { tab.texts(css(".advice")).join("") }
 
 test "the advice follows the loading" {
   tab = open_game()
-  expect said(tab) == "Drag in the sky to aim at a hatch, then pour."
+  expect said(tab) == "She needs 1,200 measures. Drag in the sky to aim, then pour."
   pour(tab, 30, 15, 40)
   expect said(tab) == "400 in, 0 spilled. She leans left, and needs weight on the right."
   pour(tab, 30, 58, 40)

@@ -26,3 +26,7 @@ button { width: 100%; min-height: 2.4rem; margin-top: 0.55rem; font-weight: 700 
   color: #8d2a1a;
   pointer-events: none;
 }
+
+@media (width < 58rem) {
+  section { order: -1 }
+}

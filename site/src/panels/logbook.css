@@ -1,1 +1,1 @@
-.logbook { width: 40rem; --background: var(--panel); --card: var(--panel) }
+.logbook { width: 40rem }

@@ -41,7 +41,7 @@ pub view Logbook(on.close) {
     column("wind", "Wind", numeric: true),
     column("stowed", "In", numeric: true),
     column("spilled", "Spilled", numeric: true),
-  ].map(plain => data_table.Column { ..plain, sortable: false })
+  ].map(plain => data_table.Column { ..plain, sortable: false, width: 82 })
   live table = data_table.table(@entries, entry => "{entry.number}", @columns, is_paged: false)
 
   <dialog.Dialog class="logbook" aria-label="Logbook" on.close={on.close()}>

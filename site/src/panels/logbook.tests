@@ -9,6 +9,7 @@ test "the logbook lists each burst with what became of it" with test_tabs {
   pour(tab, 30, 41, 25)
   pour(tab, 45, 100, 4)
   tab.click("Logbook")
+  expect tab.bounding_box(css("th:last-child")).x < tab.bounding_box("Close").x
   rows = tab.texts(css(".logbook td")).filter(text => not text.is_empty()).join(" | ")
   expect rows == "1 | 30° | 41% | 2.5 s | Calm | 250 | 0 | 2 | 45° | 100% | 0.4 s | Calm | 0 | 40"
 }

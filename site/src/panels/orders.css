@@ -4,3 +4,8 @@ ul { display: grid; gap: 0.35rem; margin: 0; padding: 0 }
 .goal.met { color: var(--good) }
 .terms { color: var(--foreground); font-weight: 600 }
 .standing { grid-column: 2; color: inherit }
+
+@media (height >= 47rem) {
+  section { font-size: 1rem }
+  ul { gap: 0.8rem; margin-top: 1rem }
+}

@@ -35,8 +35,8 @@ pub view Roster(on.close) {
 }
 
 view Portrait(job: Job) {
-  <svg class="portrait {job.weather.name}" viewBox="-350 -310 700 420" aria-hidden="true">
-    <rect class="sea" x="-350" width="700" height="110"/>
+  <svg class="portrait {job.weather.name}" viewBox="-350 -310 700 440" aria-hidden="true">
+    <rect class="sea" x="-350" width="700" height="140"/>
     <g transform={paths.aboard(Pose.resting(job.ship, job.ship.empty))}>
       <vessel.Bridge ship={job.ship} name=""/>
       <vessel.Hull ship={job.ship}/>

@@ -7,7 +7,7 @@
 .roof { fill: #b0402e }
 .pipe { fill: none; stroke: #5c6f7c; stroke-width: 14; stroke-linejoin: round }
 .rope { fill: none; stroke: #6b4f2c; stroke-width: 2.5 }
-.girders { fill: none; stroke: #33424e; stroke-width: 3.5; stroke-linejoin: round }
+.girders { fill: none; stroke: var(--steel, #33424e); stroke-width: 3.5; stroke-linejoin: round }
 
 .notice rect { fill: #fffaf0; stroke: #b0402e; stroke-width: 3 }
 .notice text { fill: #222c35; font: 700 11px var(--font-sans); text-anchor: middle }
@@ -15,3 +15,7 @@
 
 .sock { transition: rotate 0.8s }
 .wind { fill: white; font: 700 18px var(--font-sans); text-anchor: middle }
+
+@media (width < 40rem) {
+  .wind { font-size: 34px; translate: 170px 22px }
+}

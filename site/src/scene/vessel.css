@@ -28,3 +28,12 @@
 
 .load-mark { fill: #101c26; stroke: white; stroke-width: 2.5 }
 .load-mark.underwater { fill: #d81e0e; stroke: #ffd2c9 }
+
+.load-mark text {
+  fill: white;
+  stroke: #101c26b0;
+  stroke-width: 3.5;
+  stroke-linejoin: round;
+  paint-order: stroke;
+  font: 700 14px var(--font-sans);
+}

@@ -112,5 +112,6 @@ pub view LoadMark(position: Vector, is_underwater: Bool) {
   <g class="load-mark" class.underwater={is_underwater} transform={paths.moved_to(position)}>
     <circle r="9"/>
     <path d="M-16 0h32"/>
+    if position.x > 0.0 { <text x="22" y="5">"Load mark"</text> }
   </g>
 }
