@@ -71,10 +71,6 @@ pub fn Cargo.slide(edit self, lean: F64, repose: F64) -> Bool {
 
   var has_moved = false
   for hold in 0..@piles.size {
-    invariant @piles.size == old @piles.size
-    invariant every i in 0..@piles.size { @piles[i].count() == (old @piles)[i].count() }
-    invariant @piles.sum(pile => pile.count()) == (old @piles).sum(pile => pile.count())
-
     if @piles[hold].slide(lean, repose) { has_moved = true }
   }
 

@@ -29,8 +29,9 @@ pub fn Grain.fly(edit self, wind: F64, ship: Ship, pose: Pose, cargo: Cargo) -> 
 pub data Arc { points: List<Vector>, landing: Landing }
 
 // The whole flight that a grain would have in still air, if the ship kept still too.
-pub fn arc(take grain: Grain, ship: Ship, pose: Pose, cargo: Cargo) -> Arc {
-  var points: List<Vector> = [grain.position]
+pub fn arc(start: Grain, ship: Ship, pose: Pose, cargo: Cargo) -> Arc {
+  var grain = start
+  var points: List<Vector> = [start.position]
   loop {
     landed = grain.fly(0.0, ship, pose, cargo)
     points.push(grain.position)

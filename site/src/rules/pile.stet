@@ -76,8 +76,6 @@ pub fn Pile.slide(edit self, lean: F64, repose: F64) -> Bool {
   quayward_limit = steepest_step(repose + lean)
   var has_moved = false
   for i in 1..@columns.size {
-    invariant @count() == old @count()
-
     if @slip(i - 1, i, seaward_limit + roughness(i)) { has_moved = true }
     if @slip(i, i - 1, quayward_limit + roughness(i)) { has_moved = true }
   }

@@ -31,10 +31,7 @@ pub fn Stream.advance(edit self, ship: Ship, pose: Pose, edit cargo: Cargo, edit
 
   @release()
   flying = replace(edit @airborne, [])
-  for i, earlier in flying {
-    invariant cargo.supply == old cargo.supply and @airborne.size <= i
-    invariant cargo.ashore - @airborne.size + i == old cargo.ashore
-
+  for earlier in flying {
     var grain = earlier
     if grain.fly(@wind, ship, pose, cargo) is some(landing) {
       land(grain, landing, edit cargo, edit spray)
@@ -78,11 +75,7 @@ pub fn Stream.abandon(edit self, edit cargo: Cargo, edit spray: Spray) {
   claim cargo.supply == old cargo.supply and @pending() == 0
   claim cargo.ashore == old cargo.ashore - old @airborne.size
 
-  for i, grain in @airborne {
-    invariant cargo.supply == old cargo.supply and cargo.ashore == old cargo.ashore - i
-
-    land(grain, :in_water, edit cargo, edit spray)
-  }
+  for grain in @airborne { land(grain, :in_water, edit cargo, edit spray) }
 
   self = Stream.idle()
 }

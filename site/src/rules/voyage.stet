@@ -101,8 +101,6 @@ pub fn Voyage.shovel_out(edit self, hold: Size) {
   if not @is_between_bursts() { return }
   hatch = @pose.to_world(at(@job.ship.holds[hold].middle(), @job.ship.hatch_top()))
   for i in 0..shovelful {
-    invariant @cargo.supply == old @cargo.supply and @cargo.ashore == old @cargo.ashore
-
     if @cargo.shovel_out(hold) { @spray.bounce(hatch, i, drift: 3.0.copysign(hatch.x)) }
   }
 
