@@ -27,6 +27,7 @@ test "each hold shows what it has, in figures and in the picture" {
   expect tab.texts(css(".stowed")) == ["100", "704", "0"]
   expect tab.texts(css(".room")) == ["Room for 604", "Full", "Room for 704"]
   expect tab.texts(css(".aimed .stowed")) == ["100"]
+  expect numbers(tab, ".aimed .gauge div", "style") == [14.0]
   expect tally(tab) == ["804", "16", "1,180"]
   for i, measures in [100.0, 704.0, 0.0] {
     expect drawn_measures(tab, i + 1).is_near(measures, 0.5)

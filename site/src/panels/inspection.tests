@@ -69,3 +69,18 @@ test "sailing short of the order asks first" {
   tab.click("Sail anyway")
   expect tab.is_visible("She has sailed")
 }
+
+test "the clinometer's green sector ends where the needle would be at the limit" {
+  sector = numbers(open_game(), ".allowed", "d")
+  expect (sector[2] / sector[3]).atan().to_degrees().is_near(3.0 * 5.0, 0.01)
+}
+
+test "a refusal doesn't carry over to a fresh start" {
+  tab = open_game()
+  pour(tab, 30, 15, 40)
+  tab.click("Declare her ready")
+  expect tab.count(css(".refusal")) == 1
+  tab.click("Start over")
+  tab.click("Give up")
+  expect tab.count(css(".refusal")) == 0
+}

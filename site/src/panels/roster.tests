@@ -1,5 +1,5 @@
 import test_tabs { BrowserTab, css, wait }
-import ../playing { load_marigold, open_game, pour, tally }
+import ../playing { load_marigold, numbers, open_game, pour, tally }
 
 with test_tabs
 
@@ -73,4 +73,7 @@ test "the wind that's shown is the one that the next burst meets" {
   wait(10s)
   pour(tab, 45, 45, 1)
   expect tab.texts(css(".wind")) == ["Wind ← 5 kn"]
+
+  // The sock hangs down, so a clockwise turn swings it to the left.
+  expect numbers(tab, ".sock", "style") == [50.0]
 }
