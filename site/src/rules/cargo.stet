@@ -10,10 +10,41 @@ pub type Cargo {
 }
   claim @ashore + @piles.sum(pile => pile.count()) + @spilled == @supply
   claim @ashore >= 0 and @spilled >= 0
+  claim every method { @can_follow(old self) }
+
+// No grain goes back ashore, and none that's spilled is recovered.
+pub spec fn Cargo.can_follow(self, earlier: Cargo) -> Bool {
+  @supply == earlier.supply
+    and @piles.size == earlier.piles.size
+    and @ashore <= earlier.ashore
+    and @spilled >= earlier.spilled
+}
+
+// Each hold has as much as it had earlier, though its grain may have slid.
+pub spec fn Cargo.has_same_loads(self, earlier: Cargo) -> Bool {
+  @piles.size == earlier.piles.size
+    and every i in 0..@piles.size { @piles[i].count() == earlier.piles[i].count() }
+}
+
+pub spec fn Cargo.has_lost_nothing(self, earlier: Cargo) -> Bool {
+  @piles.size == earlier.piles.size
+    and every i in 0..@piles.size { @piles[i].count() >= earlier.piles[i].count() }
+}
+
+// One hold has `change` more measures than it had earlier, and the others haven't been touched.
+pub spec fn Cargo.differs_by(self, earlier: Cargo, hold: Int, change: Int) -> Bool {
+  @piles.size == earlier.piles.size and every i in 0..@piles.size {
+    if i == hold {
+      @piles[i].count() == earlier.piles[i].count() + change
+    } else {
+      identical(@piles[i], earlier.piles[i])
+    }
+  }
+}
 
 // `holds` has the capacity of each column of each hold.
 pub fn Cargo.new(supply: Size, holds: [List<Size>]) -> Cargo {
-  claim result.supply == supply and result.ashore == supply
+  claim result.supply == supply and result.ashore == supply and result.piles.size == holds.size
 
   Cargo { supply, ashore: supply, spilled: 0, piles: holds.map(capacities => Pile(capacities)) }
 }
@@ -29,6 +60,7 @@ pub fn Cargo.stow(edit self, hold: Size, column: Size) {
   require @ashore > 0
   claim @supply == old @supply and @ashore == old @ashore - 1
   claim @spilled == old @spilled + (if old @piles[hold].is_full() { 1 } else { 0 })
+  claim @differs_by(old self, hold, if old @piles[hold].is_full() { 0 } else { 1 })
 
   @ashore -= 1
   if not @piles[hold].add(column) { @spilled += 1 }
@@ -38,6 +70,7 @@ pub fn Cargo.stow(edit self, hold: Size, column: Size) {
 pub fn Cargo.spill(edit self) {
   require @ashore > 0
   claim @supply == old @supply and @ashore == old @ashore - 1 and @spilled == old @spilled + 1
+  claim identical(@piles, old @piles)
 
   @ashore -= 1
   @spilled += 1
@@ -47,6 +80,8 @@ pub fn Cargo.spill(edit self) {
 pub fn Cargo.shovel_out(edit self, hold: Size) -> Bool {
   claim @supply == old @supply and @ashore == old @ashore
   claim @spilled == old @spilled + (if result { 1 } else { 0 })
+  claim result == (old @piles[hold].count() > 0)
+  claim @differs_by(old self, hold, if result { -1 } else { 0 })
 
   if not @piles[hold].remove() { return false }
   @spilled += 1

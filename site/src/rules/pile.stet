@@ -57,6 +57,7 @@ pub fn Pile.add(edit self, near: Size) -> Bool {
 
 // Takes a measure off the top of the pile. Returns false if it's empty.
 pub fn Pile.remove(edit self) -> Bool {
+  claim result == (old @count() > 0)
   claim @count() == old @count() - (if result { 1 } else { 0 })
 
   top = @columns.map(column => column.level).max() else return false

@@ -28,6 +28,7 @@ pub fn Stream.advance(edit self, ship: Ship, pose: Pose, edit cargo: Cargo, edit
   // Each measure that lands is taken from the shore's count, just once.
   claim cargo.ashore - @pending() == old cargo.ashore - old @pending()
   claim cargo.supply == old cargo.supply and @pending() <= old @pending()
+  claim cargo.can_follow(old cargo) and cargo.has_lost_nothing(old cargo)
 
   @release()
   flying = replace(edit @airborne, [])
@@ -53,6 +54,13 @@ fn land(grain: Grain, landing: Landing, edit cargo: Cargo, edit spray: Spray) {
   require cargo.ashore > 0
   claim cargo.supply == old cargo.supply and cargo.ashore == old cargo.ashore - 1
 
+  // A measure is only ever stowed in the hold that it landed in.
+  claim match landing {
+    :in_hold(hold, _) =>
+      cargo.differs_by(old cargo, hold, if (old cargo).piles[hold].is_full() { 0 } else { 1 })
+    :on_ship | :in_water => identical(cargo.piles, old cargo.piles)
+  }
+
   match landing {
     :in_hold(hold, column) => {
       if cargo.piles[hold].is_full() { spray.bounce(grain.position, cargo.spilled) }
@@ -74,6 +82,7 @@ fn land(grain: Grain, landing: Landing, edit cargo: Cargo, edit spray: Spray) {
 pub fn Stream.abandon(edit self, edit cargo: Cargo, edit spray: Spray) {
   claim cargo.supply == old cargo.supply and @pending() == 0
   claim cargo.ashore == old cargo.ashore - old @airborne.size
+  claim identical(cargo.piles, old cargo.piles)
 
   for grain in @airborne { land(grain, :in_water, edit cargo, edit spray) }
 

@@ -45,6 +45,16 @@ pub type Voyage {
   claim @phase == :pouring or @stream.pending() == 0
   claim if @phase is :at_sea | :arrived { @crossing is not none }
   claim if @phase is :moored | :pouring | :settling { @crossing is none }
+  claim if @phase == :lost { @cargo.ashore + @cargo.spilled == @job.supply }
+  // The terms never change, and grain only moves from the shore toward the water.
+  claim every method { identical(@job, old @job) and @cargo.can_follow(old @cargo) }
+  claim every method { old @phase == :pouring or @cargo.ashore == old @cargo.ashore }
+  // Once she has sailed, each hold keeps its count unless she's lost.
+  claim every method {
+    if old @has_sailed() {
+      @has_sailed() and (@phase == :lost or @cargo.has_same_loads(old @cargo))
+    }
+  }
 
 pub fn Voyage.new(job: Job) -> Voyage {
   claim not result.has_sailed() and result.cargo.ashore == job.supply
@@ -97,6 +107,9 @@ pub fn Voyage.pour(edit self) {
 // Throws some grain overboard, which is the only way to lighten a ship.
 pub fn Voyage.shovel_out(edit self, hold: Size) {
   claim @aim == old @aim and @has_sailed() == old @has_sailed()
+  claim if old @phase is :moored | :settling {
+    @cargo.differs_by(old @cargo, hold, -min(25, (old @cargo).piles[hold].count()))
+  }
 
   if not @is_between_bursts() { return }
   hatch = @pose.to_world(at(@job.ship.holds[hold].middle(), @job.ship.hatch_top()))
@@ -129,6 +142,9 @@ pub fn Voyage.depart(edit self) -> Bool {
 // Moves everything on by one tick.
 pub fn Voyage.advance(edit self) {
   claim @aim == old @aim and @has_sailed() == old @has_sailed()
+
+  // Time alone takes nothing out of a hold, unless the ship goes down.
+  claim @phase == :lost or @cargo.has_lost_nothing(old @cargo)
 
   @spray.advance()
   match @phase {
