@@ -7,13 +7,14 @@ import ./spout { Aim, measures_per_second }
 import ./spray { Spray }
 
 pub type Stream {
-  aim: Aim = Aim {},
-  wind: F64 = 0.0,
+  pub readonly aim: Aim = Aim {},
+  pub readonly wind: F64 = 0.0,
   ticks: Int = 0,
   poured: Int = 0,
   pub readonly unpoured: Size = 0,
   pub readonly airborne: List<Grain> = [],
 }
+  claim every method except [abandon] { @aim == old @aim and identical(@wind, old @wind) }
 
 pub fn Stream.new(aim: Aim, wind: F64, measures: Size) -> Stream {
   Stream { aim, wind, unpoured: measures }
@@ -43,6 +44,11 @@ pub fn Stream.advance(edit self, ship: Ship, pose: Pose, edit cargo: Cargo, edit
 }
 
 fn Stream.release(edit self) {
+  // Each measure sets out from the spout, by the burst's aim.
+  claim every i in old @airborne.size..@airborne.size {
+    identical(@airborne[i], Grain { position: spout.pivot, velocity: @aim.scattered(old @poured) })
+  }
+
   @ticks += 1
   if @unpoured == 0 or @poured * ticks_per_second >= @ticks * measures_per_second { return }
   @airborne.push(Grain { position: spout.pivot, velocity: @aim.scattered(@poured) })

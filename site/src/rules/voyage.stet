@@ -43,6 +43,12 @@ pub type Voyage {
   claim @stream.pending() <= @cargo.ashore
   // Between bursts there's nothing in the air, so "ashore" then means just that.
   claim @phase == :pouring or @stream.pending() == 0
+  // The grain flies by the stream's copy of the aim, which is the one that the spout shows.
+  claim if @phase == :pouring { @stream.aim == @aim and @stream.pending() > 0 }
+  // During a burst, nothing has any effect but time.
+  claim every pub method except [advance] {
+    if old @phase == :pouring { identical(self, old self) }
+  }
   claim if @phase is :at_sea | :arrived { @crossing is not none }
   claim if @phase is :moored | :pouring | :settling { @crossing is none }
   claim if @phase == :lost { @cargo.ashore + @cargo.spilled == @job.supply }
@@ -80,7 +86,8 @@ pub fn Voyage.wind(self) -> Int { @job.winds[@finished_bursts() % @job.winds.siz
 
 pub fn Voyage.set_aim(edit self, aim: Aim) {
   claim if old @stream.pending() > 0 { @aim == old @aim }
-  claim if old @phase == :moored { @aim == aim }
+  claim if old @phase is :moored | :settling { @aim == aim }
+  claim identical(self, Voyage { ..old self, aim: @aim })
   claim @has_sailed() == old @has_sailed()
 
   if @is_between_bursts() { @aim = aim }
@@ -95,6 +102,16 @@ pub fn Voyage.next_burst_measures(self) -> Size { min(@aim.measures(), @cargo.as
 
 pub fn Voyage.pour(edit self) {
   claim @aim == old @aim and @has_sailed() == old @has_sailed()
+  claim identical(@cargo, old @cargo)
+
+  // A burst has ten measures for each tenth of a second, or else all that's left.
+  claim if old @phase is :moored | :settling and old @cargo.ashore > 0 {
+    @phase == :pouring
+      and @stream.airborne.is_empty()
+      and @stream.unpoured == min(10 * @aim.tenths, @cargo.ashore)
+  } else {
+    identical(self, old self)
+  }
 
   if not @can_pour() { return }
   wind = @wind()
@@ -166,8 +183,8 @@ fn Voyage.keep_pouring(edit self) {
   edit burst = @bursts[@bursts.size - 1]
   burst.stowed += @cargo.aboard() - aboard
   burst.spilled += @cargo.spilled - spilled
-  _ = @rock(repose)
   if @stream.pending() == 0 { @phase = :settling }
+  _ = @rock(repose)
 }
 
 fn Voyage.settle(edit self) {
