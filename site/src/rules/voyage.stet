@@ -26,6 +26,8 @@ pub type Phase = moored | pouring | settling | at_sea | arrived | sinking | lost
 
 pub data Burst { aim: Aim, wind: Int, stowed: Int = 0, spilled: Int = 0 }
 
+spec fn Burst.landed(self) -> Int { @stowed + @spilled }
+
 pub type Voyage {
   pub readonly job: Job,
   pub readonly cargo: Cargo,
@@ -38,23 +40,20 @@ pub type Voyage {
   pub readonly crossing: Crossing? = none,
   flooded_ticks: Int = 0,
 }
+  claim if @phase is :at_sea | :arrived { @crossing is not none }
+  claim if @phase is :moored | :pouring | :settling { @crossing is none }
+
   // The cargo's account is of all the job's grain, and the spout can't pour what isn't there.
   claim @cargo.supply == @job.supply
   claim @stream.pending() <= @cargo.ashore
   // Between bursts there's nothing in the air, so "ashore" then means just that.
   claim @phase == :pouring or @stream.pending() == 0
-  // The grain flies by the stream's copy of the aim, which is the one that the spout shows.
-  claim if @phase == :pouring { @stream.aim == @aim and @stream.pending() > 0 }
-  // During a burst, nothing has any effect but time.
-  claim every pub method except [advance] {
-    if old @phase == :pouring { identical(self, old self) }
-  }
-  claim if @phase is :at_sea | :arrived { @crossing is not none }
-  claim if @phase is :moored | :pouring | :settling { @crossing is none }
   claim if @phase == :lost { @cargo.ashore + @cargo.spilled == @job.supply }
+
   // The terms never change, and grain only moves from the shore toward the water.
   claim every method { identical(@job, old @job) and @cargo.can_follow(old @cargo) }
   claim every method { old @phase == :pouring or @cargo.ashore == old @cargo.ashore }
+  claim every method except [shovel_out] { @phase == :lost or @cargo.has_lost_nothing(old @cargo) }
   // Once she has sailed, each hold keeps its count unless she's lost.
   claim every method {
     if old @has_sailed() {
@@ -62,8 +61,40 @@ pub type Voyage {
     }
   }
 
+  // The grain flies by the stream's copy of the aim, which is the one that the spout shows.
+  claim if @phase == :pouring { @stream.aim == @aim and @stream.pending() > 0 }
+  // During a burst, nothing has any effect but time.
+  claim every pub method except [advance] {
+    if old @phase == :pouring { identical(self, old self) }
+  }
+
+  // The logbook has each measure that has left the shore.
+  claim @logged_stowed() + @logged_spilled() == @job.supply - @cargo.ashore
+  // It has each spill too, apart from what's shoveled out or goes down with the ship.
+  claim every method except [shovel_out] {
+    @phase == :lost
+      or @cargo.spilled - @logged_spilled() == old @cargo.spilled - old @logged_spilled()
+  }
+  // Its last entry is the burst that's pouring, which neither gains nor loses a measure on the way.
+  claim if @phase == :pouring {
+    @bursts.last() is some(burst)
+      and burst.aim == @aim
+      and burst.landed() + @stream.pending()
+        == min(10 * @aim.tenths, burst.landed() + @cargo.ashore)
+  }
+  // No other entry is ever rewritten.
+  claim every method {
+    @bursts.size >= old @bursts.size and every i, burst in old @bursts {
+      @bursts[i] == burst or (old @phase == :pouring and i == old @bursts.size - 1)
+    }
+  }
+
+spec fn Voyage.logged_stowed(self) -> Int { @bursts.sum(burst => burst.stowed) }
+spec fn Voyage.logged_spilled(self) -> Int { @bursts.sum(burst => burst.spilled) }
+
 pub fn Voyage.new(job: Job) -> Voyage {
   claim not result.has_sailed() and result.cargo.ashore == job.supply
+  claim identical(result.job, job) and result.phase == :moored and result.bursts.is_empty()
 
   cargo = Cargo(job.supply, job.ship.capacities())
   Voyage { job, cargo, pose: Pose.resting(job.ship, job.ship.empty) }
@@ -109,6 +140,7 @@ pub fn Voyage.pour(edit self) {
     @phase == :pouring
       and @stream.airborne.is_empty()
       and @stream.unpoured == min(10 * @aim.tenths, @cargo.ashore)
+      and @bursts == old @bursts + [Burst { aim: @aim, wind: old @wind() }]
   } else {
     identical(self, old self)
   }
@@ -124,6 +156,7 @@ pub fn Voyage.pour(edit self) {
 // Throws some grain overboard, which is the only way to lighten a ship.
 pub fn Voyage.shovel_out(edit self, hold: Size) {
   claim @aim == old @aim and @has_sailed() == old @has_sailed()
+  claim @bursts == old @bursts
   claim if old @phase is :moored | :settling {
     @cargo.differs_by(old @cargo, hold, -min(25, (old @cargo).piles[hold].count()))
   }
@@ -160,8 +193,10 @@ pub fn Voyage.depart(edit self) -> Bool {
 pub fn Voyage.advance(edit self) {
   claim @aim == old @aim and @has_sailed() == old @has_sailed()
 
-  // Time alone takes nothing out of a hold, unless the ship goes down.
-  claim @phase == :lost or @cargo.has_lost_nothing(old @cargo)
+  // A burst runs to its end, unless the ship sinks under it.
+  claim if old @phase == :pouring and @phase != :sinking {
+    @cargo.ashore - @stream.pending() == old @cargo.ashore - old @stream.pending()
+  }
 
   @spray.advance()
   match @phase {

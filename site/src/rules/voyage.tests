@@ -12,7 +12,8 @@ fn account(voyage: Voyage) -> (Int, Int, Int) {
 // A voyage that has this much in each hold, and has been left to settle.
 fn laden(loads: [Int], job: Job = box_job) -> Voyage {
   cargo = stowed(job.ship, loads, supply: job.supply)
-  var voyage = Voyage { ..Voyage(job), cargo, phase: :settling }
+  bursts = [Burst { aim: Aim {}, wind: 0, stowed: cargo.aboard(), spilled: cargo.spilled }]
+  var voyage = Voyage { ..Voyage(job), cargo, bursts, phase: :settling }
   run_out(edit voyage)
   voyage
 }
