@@ -113,7 +113,21 @@ pub fn Cargo.slide(edit self, lean: F64, repose: F64) -> Bool {
 }
 
 // How many measures are out of the places that they had earlier.
+pub spec fn Cargo.outside(self, earlier: Cargo) -> Int {
+  range_list(0, @piles.size).sum(hold => @outside_in(hold, earlier))
+}
+
+spec fn Cargo.outside_in(self, hold: Int, earlier: Cargo) -> Int {
+  if 0 <= hold < min(@piles.size, earlier.piles.size) {
+    @piles[hold].outside(earlier.piles[hold])
+  } else {
+    0
+  }
+}
+
 pub fn Cargo.shifted_from(self, earlier: Cargo) -> Int {
+  claim result == @outside(earlier)
+
   var shifted = 0
   for i, pile in @piles { shifted += pile.shifted_from(earlier.piles[i]) }
   shifted

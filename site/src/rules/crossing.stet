@@ -17,6 +17,12 @@ pub type Crossing {
   pub readonly shifted: Int = 0,
   pub readonly worst_lean: F64 = 0.0,
 }
+  claim every method { @can_follow(old self) }
+
+// The outline that shifting is measured against stays as it was, and the count never falls.
+pub spec fn Crossing.can_follow(self, earlier: Crossing) -> Bool {
+  identical(@stow, earlier.stow) and @shifted >= earlier.shifted
+}
 
 pub fn Crossing.new(stow: Cargo) -> Crossing { Crossing { stow } }
 pub fn Crossing.is_over(self) -> Bool { @seconds >= duration }

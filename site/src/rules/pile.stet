@@ -104,7 +104,15 @@ fn steepest_step(degrees: F64) -> F64 {
 fn roughness(column: Int) -> F64 { (F64(column) * 0.618).floor_mod(1.0) }
 
 // How many measures lie outside the outline that the pile had earlier.
+pub spec fn Pile.outside(self, earlier: Pile) -> Int {
+  range_list(0, @columns.size).sum(i => max(0, @level(i) - earlier.level(i)))
+}
+
+spec fn Pile.level(self, column: Int) -> Int { @columns.get(column)?.level else 0 }
+
 pub fn Pile.shifted_from(self, earlier: Pile) -> Int {
+  claim result == @outside(earlier)
+
   var shifted = 0
   for i, column in @columns { shifted += max(0, column.level - earlier.columns[i].level) }
   shifted

@@ -56,9 +56,20 @@ pub type Voyage {
   claim every method except [shovel_out] { @phase == :lost or @cargo.has_lost_nothing(old @cargo) }
   // Once she has sailed, each hold keeps its count unless she's lost.
   claim every method {
-    if old @has_sailed() {
-      @has_sailed() and (@phase == :lost or @cargo.has_same_loads(old @cargo))
+    if old @has_sailed() { @phase == :lost or @cargo.has_same_loads(old @cargo) }
+  }
+
+  // The only way to sea is past the harbor master, and the only way to arrive is through the swell.
+  claim every method except [depart] { @has_sailed() == old @has_sailed() }
+  claim if @phase == :arrived { @crossing is some(crossing) and crossing.is_over() }
+  claim every method {
+    if old @crossing is some(earlier) {
+      @crossing is some(crossing) and crossing.can_follow(earlier)
     }
+  }
+  // Once the voyage is over, nothing moves but the spray.
+  claim every pub method {
+    if old @phase is :arrived | :lost { identical(self, Voyage { ..old self, spray: @spray }) }
   }
 
   // The grain flies by the stream's copy of the aim, which is the one that the spout shows.
@@ -182,6 +193,9 @@ pub fn Voyage.depart(edit self) -> Bool {
 
   // The ship never leaves with grain in the air, or with any cargo but what was inspected.
   claim if result { old @stream.pending() == 0 and identical(@cargo, old @cargo) }
+  claim if result {
+    @crossing is some(crossing) and identical(crossing.stow, @cargo) and crossing.shifted == 0
+  }
 
   if @phase != :moored or not @faults().is_empty() { return false }
   @crossing = Crossing(@cargo)
@@ -196,6 +210,16 @@ pub fn Voyage.advance(edit self) {
   // A burst runs to its end, unless the ship sinks under it.
   claim if old @phase == :pouring and @phase != :sinking {
     @cargo.ashore - @stream.pending() == old @cargo.ashore - old @stream.pending()
+  }
+
+  // "Shifted" is the most that has been out of place at any tick of the crossing.
+  claim if old @crossing is some(earlier) {
+    @crossing?.shifted
+      == if old @phase == :at_sea {
+        max(earlier.shifted, @cargo.outside(earlier.stow))
+      } else {
+        earlier.shifted
+      }
   }
 
   @spray.advance()
