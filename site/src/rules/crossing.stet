@@ -34,6 +34,8 @@ pub fn Crossing.sea(self, swell_height: F64) -> Sea {
 }
 
 pub fn Crossing.advance(edit self, cargo: Cargo, lean: F64) {
+  claim @shifted == max(old @shifted, cargo.outside(@stow))
+
   @seconds += tick
   @shifted = max(@shifted, cargo.shifted_from(@stow))
   @worst_lean = max(@worst_lean, lean.abs())

@@ -5,7 +5,7 @@ import ./flight { Arc, Grain }
 import ./job { Job }
 import ./pose { Pose, ticks_per_second }
 import ./sea { Sea, calm }
-import ./ship { Weight }
+import ./ship { Ship, Weight }
 import ./spout { Aim }
 import ./spray { Spray }
 import ./stream { Stream }
@@ -66,6 +66,13 @@ pub type Voyage {
     if old @crossing is some(earlier) {
       @crossing is some(crossing) and crossing.can_follow(earlier)
     }
+  }
+  // Only time moves a ship or sinks her, and she's only lost by sinking.
+  claim every method {
+    if @phase == :lost { old @phase is :sinking | :lost }
+  }
+  claim every pub method except [advance] {
+    identical(@pose, old @pose) and (@phase == :sinking) == (old @phase == :sinking)
   }
   // Once the voyage is over, nothing moves but the spray.
   claim every pub method {
@@ -203,6 +210,15 @@ pub fn Voyage.depart(edit self) -> Bool {
   true
 }
 
+spec fn is_a_hatch_under(ship: Ship, pose: Pose) -> Bool {
+  opaque
+
+  any hold in ship.holds {
+    pose.to_world(at(hold.hatch_left(), ship.hatch_top())).y < 0.0
+      or pose.to_world(at(hold.hatch_right(), ship.hatch_top())).y < 0.0
+  }
+}
+
 // Moves everything on by one tick.
 pub fn Voyage.advance(edit self) {
   claim @aim == old @aim and @has_sailed() == old @has_sailed()
@@ -210,6 +226,14 @@ pub fn Voyage.advance(edit self) {
   // A burst runs to its end, unless the ship sinks under it.
   claim if old @phase == :pouring and @phase != :sinking {
     @cargo.ashore - @stream.pending() == old @cargo.ashore - old @stream.pending()
+  }
+
+  // She sinks just when a hatch dips at the quay, or she rolls past 60° at sea.
+  claim match old @phase {
+    :pouring | :settling => (@phase == :sinking) == is_a_hatch_under(@job.ship, @pose)
+    :at_sea => (@phase == :sinking) == (@pose.lean < -60.0 or @pose.lean > 60.0)
+    :sinking => @phase is :sinking | :lost
+    :moored | :arrived | :lost => identical(self, Voyage { ..old self, spray: @spray })
   }
 
   // "Shifted" is the most that has been out of place at any tick of the crossing.
@@ -249,21 +273,24 @@ fn Voyage.keep_pouring(edit self) {
 fn Voyage.settle(edit self) {
   proved require @phase == :settling
 
-  if not @rock(repose) and @spray.grains.is_empty() { @phase = :moored }
+  is_rocking = @rock(repose)
+  if not is_rocking and @spray.grains.is_empty() and not @is_swamped() { @phase = :moored }
 }
 
 fn Voyage.sail(edit self) {
   proved require @phase == :at_sea
 
-  is_rocking = @rock(shaken_repose)
+  is_steady = not @rock(shaken_repose) and not @is_swamped()
   if edit @crossing is some(crossing) {
     crossing.advance(@cargo, @pose.lean)
-    if crossing.is_over() and not is_rocking { @phase = :arrived }
+    if crossing.is_over() and is_steady { @phase = :arrived }
   }
 }
 
 // The lean slides the grain, and the grain leans the ship. Returns whether either is still moving.
 fn Voyage.rock(edit self, steepest_slope: F64) -> Bool {
+  claim identical(self, Voyage { ..old self, cargo: @cargo, pose: @pose })
+
   is_sliding = @cargo.slide(@pose.lean, steepest_slope)
   (weight, water) = (@weight(), @sea())
   @pose.float(@job.ship, weight, water) or is_sliding
@@ -271,6 +298,8 @@ fn Voyage.rock(edit self, steepest_slope: F64) -> Bool {
 
 // The hatches are open in the harbor, and battened down at sea.
 fn Voyage.is_swamped(self) -> Bool {
+  claim if @phase is :pouring | :settling { result == is_a_hatch_under(@job.ship, @pose) }
+
   match @phase {
     :pouring | :settling => @job.ship.hatch_rims().any(rim => @pose.to_world(rim).y < 0.0)
     :at_sea => @pose.lean.abs() > capsizing_lean
@@ -279,6 +308,8 @@ fn Voyage.is_swamped(self) -> Bool {
 }
 
 fn Voyage.founder(edit self) {
+  claim @phase == :sinking and identical(@pose, old @pose) and identical(@crossing, old @crossing)
+
   if @phase == :pouring { @bursts[@bursts.size - 1].spilled += @stream.airborne.size }
   @stream.abandon(edit @cargo, edit @spray)
   @phase = :sinking

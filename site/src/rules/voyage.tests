@@ -121,3 +121,10 @@ test "a top-heavy ship can pass its survey, and still capsize" {
 test "the Heron can be rolled over within her mark, as her briefing warns" {
   expect sailed([432, 500, 432], job: fleet.jobs[4]).phase == :lost
 }
+
+test "a ship that comes to rest with a hatch underwater sinks" {
+  awash = Ship { ..box_ship, empty: Weight { amount: 80.0, center: at(1.0, 2.0) } }
+  job = Job { ..box_job, ship: awash }
+  expect Voyage(job).pose.to_world(at(6.15, 6.5)).y < 0.0
+  expect laden([], job: job).phase == :lost
+}
