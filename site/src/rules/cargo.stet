@@ -112,6 +112,10 @@ pub fn Cargo.slide(edit self, lean: F64, repose: F64) -> Bool {
   has_moved
 }
 
+pub fn Cargo.is_at_rest(self, lean: F64, repose: F64) -> Bool {
+  @piles.all(pile => pile.is_at_rest(lean, repose))
+}
+
 // How many measures are out of the places that they had earlier.
 pub spec fn Cargo.outside(self, earlier: Cargo) -> Int {
   range_list(0, @piles.size).sum(hold => @outside_in(hold, earlier))

@@ -73,10 +73,17 @@ pub fn Pile.slide(edit self, lean: F64, repose: F64) -> Bool {
   require repose >= 6.0
   claim @count() == old @count()
 
+  // A ship that waits for her piles isn't waiting for one that will never move.
+  claim result == not old @is_at_rest(lean, repose)
+  claim result or identical(self, old self)
+
   seaward_limit = steepest_step(repose - lean)
   quayward_limit = steepest_step(repose + lean)
   var has_moved = false
   for i in 1..@columns.size {
+    invariant has_moved or identical(self, old self)
+    invariant has_moved == not every step in 1..i { (old self).can_stand(step, lean, repose) }
+
     if @slip(i - 1, i, seaward_limit + roughness(i)) { has_moved = true }
     if @slip(i, i - 1, quayward_limit + roughness(i)) { has_moved = true }
   }
@@ -84,12 +91,31 @@ pub fn Pile.slide(edit self, lean: F64, repose: F64) -> Bool {
   has_moved
 }
 
+pub fn Pile.is_at_rest(self, lean: F64, repose: F64) -> Bool {
+  claim result == every step in 1..@columns.size { @can_stand(step, lean, repose) }
+
+  for step in 1..@columns.size {
+    if not @can_stand(step, lean, repose) { return false }
+  }
+
+  true
+}
+
+// Whether nothing would slip either way between this column and the one before it.
+fn Pile.can_stand(self, step: Int, lean: F64, repose: F64) -> Bool {
+  (near, far) = (@columns[step - 1], @columns[step])
+  not can_slip(near, far, steepest_step(repose - lean) + roughness(step))
+    and not can_slip(far, near, steepest_step(repose + lean) + roughness(step))
+}
+
+fn can_slip(source: Column, target: Column, limit: F64) -> Bool {
+  source.level > 0 and target.level < target.capacity and F64(source.level - target.level) > limit
+}
+
 fn Pile.slip(edit self, from: Int, to: Int, limit: F64) -> Bool {
   claim @count() == old @count()
 
-  (source, target) = (@columns[from], @columns[to])
-  if source.level == 0 or target.level == target.capacity { return false }
-  if F64(source.level - target.level) <= limit { return false }
+  if not can_slip(@columns[from], @columns[to], limit) { return false }
   @columns[from].level -= 1
   @columns[to].level += 1
   true

@@ -42,6 +42,7 @@ pub type Voyage {
 }
   claim if @phase is :at_sea | :arrived { @crossing is not none }
   claim if @phase is :moored | :pouring | :settling { @crossing is none }
+  claim if @phase == :moored { @cargo.is_at_rest(@pose.lean, repose) }
 
   // The cargo's account is of all the job's grain, and the spout can't pour what isn't there.
   claim @cargo.supply == @job.supply
@@ -273,8 +274,10 @@ fn Voyage.keep_pouring(edit self) {
 fn Voyage.settle(edit self) {
   proved require @phase == :settling
 
-  is_rocking = @rock(repose)
-  if not is_rocking and @spray.grains.is_empty() and not @is_swamped() { @phase = :moored }
+  if @rock(repose) or not @spray.grains.is_empty() { return }
+
+  // Even her last small movement can dip a hatch, or tip a slope past its limit.
+  if not @is_swamped() and @cargo.is_at_rest(@pose.lean, repose) { @phase = :moored }
 }
 
 fn Voyage.sail(edit self) {
@@ -289,6 +292,7 @@ fn Voyage.sail(edit self) {
 
 // The lean slides the grain, and the grain leans the ship. Returns whether either is still moving.
 fn Voyage.rock(edit self, steepest_slope: F64) -> Bool {
+  proved require @phase != :moored
   claim identical(self, Voyage { ..old self, cargo: @cargo, pose: @pose })
 
   is_sliding = @cargo.slide(@pose.lean, steepest_slope)

@@ -128,3 +128,29 @@ test "a ship that comes to rest with a hatch underwater sinks" {
   expect Voyage(job).pose.to_world(at(6.15, 6.5)).y < 0.0
   expect laden([], job: job).phase == :lost
 }
+
+// A box that's this much off balance, left to settle with one step of four measures in it.
+fn with_step(offset: F64, hold: Size) -> Voyage {
+  ship = Ship { ..box_ship, empty: Weight { amount: 32.0, center: at(offset, 3.0) } }
+  var cargo = stowed(ship, [], supply: box_job.supply)
+  for _ in 0..4 { cargo.stow(hold, 0) }
+  bursts = [Burst { aim: Aim {}, wind: 0, stowed: 4 }]
+  var voyage = Voyage { ..Voyage(Job { ..box_job, ship }), cargo, bursts, phase: :settling }
+  run_out(edit voyage)
+  voyage
+}
+
+test "a ship isn't moored while the last of her roll has left a pile about to slide" {
+  hold = each(0..3)
+
+  // This closes in on the lean at which the step gives way.
+  var stands = 0.0, slides = 1.0
+  for _ in 0..40 {
+    offset = (stands + slides) / 2.0
+    var voyage = with_step(offset, hold)
+    if voyage.cargo.piles[hold].columns[0].level == 4 { stands = offset } else { slides = offset }
+    expect voyage.phase == :moored and not voyage.cargo.slide(voyage.pose.lean, 23.0)
+  }
+
+  expect 0.0 < stands < slides < 1.0
+}
