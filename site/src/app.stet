@@ -15,9 +15,15 @@ import ./panels/report { Report }
 import ./panels/roster { Roster }
 import ./panels/tally { Tally }
 import ./progress
+import ./rules/bests { max_stars }
 import ./rules/fleet
+import ./rules/score
 import ./scene/scene { Scene }
 import ./sound
+
+// The page only saves stars that a voyage has scored, and the mute switch.
+claim before progress.record(_, stars) { score.stars returned stars }
+claim never uses Storage.set except [progress.record, sound.Switch]
 
 type Popup = roster | logbook | help
 
@@ -30,7 +36,7 @@ view Page() {
       <button id="fleet" class="ghost" on.click={@popup = :roster}>
         <Icon name={icons.ship}/>
         "Fleet"
-        <span class="total">"★ {progress.total}/{fleet.jobs.size * progress.max_stars}"</span>
+        <span class="total">"★ {progress.total}/{fleet.jobs.size * max_stars}"</span>
       </button>
       <Tool label="Logbook" on.click={@popup = :logbook}><Icon name={icons.book_open}/></Tool>
       <Tool label="Start over" on.click={harbor.start_over()}><Icon name={icons.rotate_ccw}/></Tool>

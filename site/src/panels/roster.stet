@@ -1,7 +1,8 @@
 // The list of ships to choose from.
 import widgets/dialog
 import ../harbor
-import ../progress { max_stars }
+import ../progress
+import ../rules/bests { max_stars }
 import ../rules/fleet
 import ../rules/job { Job }
 import ../rules/pose { Pose }

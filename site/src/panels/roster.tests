@@ -42,6 +42,30 @@ test "two tabs that sail at once keep each other's stars" {
   expect first.is_visible("★ 6/18") and second.is_visible("★ 6/18")
 }
 
+test "stars from an earlier visit are read, and a better try raises just its own ship's" {
+  tab = open_game()
+  tab.store(:local, "grain-ship", `{"best":{"Marigold":1,"Heron":2}}`)
+  tab.reload()
+  expect tab.is_visible("★ 3/18")
+  choose(tab, "Marigold, 1 star")
+  load_marigold(tab)
+  sail(tab)
+  expect tab.stored(:local, "grain-ship") == `{"best":{"Marigold":3,"Heron":2}}`
+}
+
+test "giving up at sea earns nothing, but arriving while the question is open does" {
+  tab = open_game()
+  for (pause, total) in [(5s, "★ 0/18"), (25s, "★ 3/18")] {
+    load_marigold(tab)
+    tab.click("Declare her ready")
+    tab.click("Start over")
+    wait(pause)
+    tab.click("Give up")
+    wait(25s)
+    expect tab.is_visible(total) and tally(tab) == ["0", "0", "2,000"]
+  }
+}
+
 test "saved stars that make no sense are ignored" {
   tab = open_game()
   tab.store(:local, "grain-ship", `{"best": {"Marigold": 7}}`)

@@ -40,3 +40,7 @@ test "whatever is done to a ship, it comes to rest" (number: u8, moves: [Move; 5
     run_out(edit voyage)
   }
 }
+
+// Stars are saved under a ship's name, so a new name would lose them.
+expect jobs.map(job => job.name)
+  == ["Marigold", "Puffin", "Crooked Meg", "Kittiwake", "Heron", "Empress"]

@@ -1,0 +1,24 @@
+// The most stars that each ship has earned.
+import json { Json }
+
+pub const max_stars = 3
+pub type Stars = Int where 0 <= it <= max_stars
+
+// `best` goes by the ship's name.
+pub type Progress { best: Map<Text, Stars> = Map() }
+  // No ship's best ever falls.
+  claim every method {
+    every name: Text { @stars(name) >= old @stars(name) }
+  }
+
+pub Progress is Json
+
+pub fn Progress.new() -> Progress { Progress {} }
+pub fn Progress.stars(self, ship_name: Str) -> Stars { @best.get(ship_name) else 0 }
+
+pub fn Progress.record(edit self, ship_name: Str, stars: Stars) {
+  claim @stars(ship_name) == max(stars, old @stars(ship_name))
+  claim every name: Text { name == ship_name or @stars(name) == old @stars(name) }
+
+  @best[ship_name] = max(stars, @stars(ship_name))
+}
