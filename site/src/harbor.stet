@@ -1,19 +1,18 @@
 // The state of the game, and the clock that runs it.
 import widgets/dialog
 import ./progress
+import ./rules/berth { Berth }
 import ./rules/fleet
 import ./rules/pose { tick }
 import ./rules/score
 import ./rules/spout { Aim }
-import ./rules/voyage { Voyage }
 
 pub var job_number: Size = progress.next_job()
-pub var voyage = Voyage(fleet.jobs[@job_number])
-
-// A refusal stands until the cargo is next changed.
-pub var is_refused = false
+var berth = Berth(fleet.jobs[@job_number])
 
 // Views read these parts, so that each is redrawn only when its own part changes.
+pub live voyage = @berth.voyage
+pub live is_refused = @berth.is_refused
 pub live job = @voyage.job
 pub live phase = @voyage.phase
 pub live cargo = @voyage.cargo
@@ -26,17 +25,9 @@ pub live arc = if @can_aim { some(@voyage.arc()) } else { none }
 pub live is_ready_to_sail =
   @phase == :moored and @voyage.faults().is_empty() and score.is_met(:deliver, @voyage)
 
-pub fn set_aim(new_aim: Aim) { @voyage.set_aim(new_aim) }
-
-pub fn pour() {
-  if @voyage.can_pour() { @is_refused = false }
-  @voyage.pour()
-}
-
-pub fn shovel_out(hold: Size) {
-  @is_refused = false
-  @voyage.shovel_out(hold)
-}
+pub fn set_aim(new_aim: Aim) { @berth.set_aim(new_aim) }
+pub fn pour() { @berth.pour() }
+pub fn shovel_out(hold: Size) { @berth.shovel_out(hold) }
 
 pub action declare_ready() {
   skip if running
@@ -55,7 +46,7 @@ pub action declare_ready() {
     }
   }
 
-  @is_refused = not @voyage.depart()
+  @berth.declare_ready()
 
   // On a phone, the button is a long way below the picture that shows the answer.
   Window.scroll_into_view("stage")
@@ -77,8 +68,7 @@ pub action begin(number: Size) {
   }
 
   @job_number = number
-  @voyage = Voyage(fleet.jobs[number])
-  @is_refused = false
+  @berth = Berth(fleet.jobs[number])
   Window.focus("pour")
 }
 
@@ -94,7 +84,7 @@ task run_clock {
     owed += min(now - last_frame, 250.0) / 1000.0
     last_frame = now
     while owed >= tick {
-      @voyage.advance()
+      @berth.advance()
       owed -= tick
     }
   }

@@ -84,3 +84,30 @@ test "a refusal doesn't carry over to a fresh start" {
   tab.click("Give up")
   expect tab.count(css(".refusal")) == 0
 }
+
+test "a refusal gives both reasons, outlasts aiming and waiting, and goes with a shovelful" {
+  tab = open_game()
+  load_marigold(tab)
+  pour(tab, 30, 14, 28)
+  tab.click("Declare her ready")
+  playing.aim(tab, 50, 50, 5)
+  wait(60s)
+  expect tab.texts(css(".refusal"))
+    == ["Departure refused: her load mark is underwater, and she leans past the limit."]
+  tab.click("Shovel out hold 1")
+  expect tab.count(css(".refusal")) == 0
+}
+
+test "the key that declares her ready gets no answer while she's settling or at sea" {
+  tab = open_game()
+  load_marigold(tab)
+  pour(tab, 30, 35, 3)
+  tab.click("Shovel out hold 2")
+  tab.press("r")
+  expect tab.is_visible("Wait for her to settle") and tab.count(css(".refusal")) == 0
+  wait(10s)
+  tab.press("r")
+  wait(5s)
+  tab.press_in("Forces", "r")
+  expect tab.is_visible("She has sailed") and tab.count(css(".refusal")) == 0
+}

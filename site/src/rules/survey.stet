@@ -14,6 +14,9 @@ pub fn mark_height(ship: Ship, pose: Pose) -> F64 {
 
 // Each test is written so that a reading that isn't a number fails it.
 pub fn faults(ship: Ship, pose: Pose, lean_limit: F64) -> List<Fault> {
+  claim result.has(:mark_underwater) == not (mark_height(ship, pose) >= 0.0)
+  claim result.has(:leans_too_far) == not (-lean_limit <= pose.lean <= lean_limit)
+
   var found = List<Fault>()
   if not (mark_height(ship, pose) >= 0.0) { found.push(:mark_underwater) }
   if not (pose.lean.abs() <= lean_limit) { found.push(:leans_too_far) }
