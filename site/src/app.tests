@@ -38,6 +38,23 @@ test "the spout is locked for as long as grain is in the air" {
   expect numbers(tab, ".stream .edge", "d").is_empty()
 }
 
+fn figures(texts: [Text]) -> List<Int> {
+  texts.map(text => text.replace(",", "").to_int() else panic("that isn't a whole number"))
+}
+
+test "the figures on the page add up in the middle of a burst too" {
+  tab = open_game()
+  aim(tab, 45, 27, 60)
+  tab.click("Pour 600")
+  for _ in 0..24 {
+    wait(500ms)
+    shown = figures(tally(tab))
+    expect shown.sum() == 2000 and figures(tab.texts(css(".stowed"))).sum() == shown[0]
+  }
+
+  expect tally(tab)[2] == "1,400" and not tally(tab).has("0")
+}
+
 test "the silo runs out" {
   tab = open_game()
   for _ in 0..3 { pour(tab, 45, 100, 60) }

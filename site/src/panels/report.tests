@@ -69,3 +69,19 @@ test "a ship that's sunk in the middle of a burst still has all its grain accoun
   expect 200 + 230 < logged < 200 + 230 + 600
   expect tally(tab) == ["0", logged.with_commas(), (2000 - logged).with_commas()]
 }
+
+test "a ship that capsizes with her order aboard earns nothing, and spills it all" {
+  tab = open_game()
+  tab.click(css("#fleet"))
+  tab.click("Heron, 0 stars")
+  for (force, tenths) in [(14, 14), (66, 21), (15, 15), (64, 22), (17, 14)] {
+    pour(tab, 30, force, tenths)
+  }
+
+  pour(tab, 60, 51, 40)
+  expect tally(tab) == ["1,111", "149", "740"]
+  tab.click("Declare her ready")
+  wait(25s)
+  expect tab.is_visible("She capsized") and tab.count(css(".earned")) == 0
+  expect tally(tab) == ["0", "1,260", "740"] and tab.is_visible("★ 0/18")
+}

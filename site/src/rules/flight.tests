@@ -52,6 +52,11 @@ test "the wind carries grain off its mark" {
   expect landing(dropped(3.0), wind: 3.0) is :in_hold(2, _)
 }
 
+test "the wind doesn't reach into a hold" {
+  grain = Grain { position: at(0.0, 4.5), velocity: Vector {} }
+  expect landing(grain, wind: each(-3.0, 3.0)) == :in_hold(1, 4)
+}
+
 test "a hatch moves away as its hold is loaded" {
   expect landing(dropped(3.8)) is :in_hold(2, _)
   expect landing(dropped(3.8), loads: [0, 0, 600]) == :on_ship

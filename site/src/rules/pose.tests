@@ -61,6 +61,16 @@ test "the same cargo leans a broader hull less" {
   expect resting_with(box_ship, [0, 0, 700]).lean > resting_with(broad, [0, 0, 700]).lean + 3.0
 }
 
+test "a ship on the side of a swell leans away from its crest" {
+  side = each(-1.0, 1.0)
+  swell = Sea { crest_x: 10.0 * side, crest_height: 1.0 }
+  var pose = Pose.resting(box_ship, box_ship.empty)
+  for _ in 0..20 * ticks_per_second { pose.float(box_ship, box_ship.empty, swell) }
+
+  // The water falls 1.32 m across her 16 m, which is 4.7°. Her high weight adds a little to that.
+  expect 4.7 < -side * pose.lean < 7.0
+}
+
 test "a point comes back to where it was on the ship" (x: i8, y: i8) {
   pose = Pose { height: -1.5, lean: 20.0 }
   back = pose.to_ship(pose.to_world(at(F64(x), F64(y))))

@@ -43,6 +43,7 @@ pub fn stars(voyage: Voyage) -> Int {
 pub fn verdict(voyage: Voyage) -> Verdict? {
   claim (result is none) == (voyage.phase is not :arrived | :lost)
   claim (result is some(:held | :shifted)) == (stars(voyage) > 0)
+  claim (result is some(:capsized)) == (voyage.phase == :lost and voyage.crossing is not none)
 
   match voyage.phase {
     :lost => if voyage.has_sailed() { :capsized } else { :swamped }

@@ -56,6 +56,19 @@ test "an aim that hits at first misses once the ship has moved" {
   expect voyage.bursts[0].spilled == 0 and voyage.bursts[4].spilled > 100
 }
 
+test "a heap rises where the arc ends, and stands at wheat's angle of repose" {
+  var voyage = Voyage(box_job)
+  voyage.set_aim(Aim { ..middle_hatch, force: each(44, 47, 50), tenths: 20 })
+  :in_hold(1, column) = voyage.arc().landing else panic("it missed the middle hatch")
+  voyage.pour()
+  run_out(edit voyage)
+  levels = voyage.cargo.piles[1].columns.map(each_column => each_column.level)
+  expect levels.max() == levels[column]
+
+  // Four columns are 2 m, over which a slope of 23° drops 0.85 m, or 17 measures.
+  expect 15 <= levels[column] - levels[if column < 4 { column + 4 } else { column - 4 }] <= 18
+}
+
 test "the wind changes after each burst" {
   var voyage = Voyage(Job { ..box_job, winds: [0, 14] })
   for _ in 0..3 { burst(edit voyage, middle_hatch) }
@@ -110,6 +123,18 @@ test "the swell shifts slack holds, and can't shift a full one" {
   (full, slack) = (sailed([0, 980, 0]), sailed([330, 320, 330]))
   expect full.phase == :arrived and full.crossing?.shifted == 0
   expect slack.phase == :arrived and (slack.crossing?.shifted else 0) > 20
+}
+
+test "each ship meets her own job's swell" {
+  job = Job { ..box_job, swell_height: each(1.0, 3.5) }
+  var voyage = laden([330, 320, 330], job: job), highest = 0.0
+  expect voyage.depart()
+  while voyage.is_moving() {
+    voyage.advance()
+    highest = max(highest, voyage.sea().height_at(0.0))
+  }
+
+  expect highest.is_near(job.swell_height, 0.001) and voyage.phase == :arrived
 }
 
 test "a top-heavy ship can pass its survey, and still capsize" {
