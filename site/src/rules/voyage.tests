@@ -179,3 +179,32 @@ test "a ship isn't moored while the last of her roll has left a pile about to sl
 
   expect 0.0 < stands < slides < 1.0
 }
+
+// A box that's this much off balance, left to steady after the swell with one measure in it.
+fn sailed_off_balance(offset: F64, hold: Size) -> Voyage {
+  ship = Ship { ..box_ship, empty: Weight { amount: 32.0, center: at(offset, 3.0) } }
+  var cargo = stowed(ship, [], supply: box_job.supply)
+  cargo.stow(hold, 0)
+  bursts = [Burst { aim: Aim {}, wind: 0, stowed: 1 }]
+  var crossing = Crossing(cargo)
+  while not crossing.is_over() { crossing.advance(cargo, 0.0) }
+  var voyage = Voyage { ..Voyage(Job { ..box_job, ship }), cargo, bursts, crossing, phase: :at_sea }
+  run_out(edit voyage)
+  voyage
+}
+
+test "a ship doesn't arrive while the last of her roll has left a pile about to slide" {
+  hold = each(0..3)
+
+  // This closes in on the list at which one more measure gives way as she steadies after the swell.
+  var stands = 0.0, slides = 1.0
+  upright = sailed_off_balance(stands, hold).cargo
+  for _ in 0..40 {
+    offset = (stands + slides) / 2.0
+    var voyage = sailed_off_balance(offset, hold)
+    if voyage.cargo == upright { stands = offset } else { slides = offset }
+    expect voyage.phase == :arrived and not voyage.cargo.slide(voyage.pose.lean, 6.0)
+  }
+
+  expect 0.0 < stands < slides < 1.0
+}
