@@ -43,6 +43,7 @@ pub type Voyage {
   claim if @phase is :at_sea | :arrived { @crossing is not none }
   claim if @phase is :moored | :pouring | :settling { @crossing is none }
   claim if @phase == :moored { @cargo.is_at_rest(@pose.lean, repose) }
+  claim if @phase == :arrived { @cargo.is_at_rest(@pose.lean, shaken_repose) }
 
   // The cargo's account is of all the job's grain, and the spout can't pour what isn't there.
   claim @cargo.supply == @job.supply
@@ -292,7 +293,7 @@ fn Voyage.sail(edit self) {
 
 // The lean slides the grain, and the grain leans the ship. Returns whether either is still moving.
 fn Voyage.rock(edit self, steepest_slope: F64) -> Bool {
-  proved require @phase != :moored
+  proved require @phase is not :moored | :arrived
   claim identical(self, Voyage { ..old self, cargo: @cargo, pose: @pose })
 
   is_sliding = @cargo.slide(@pose.lean, steepest_slope)
