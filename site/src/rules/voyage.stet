@@ -276,19 +276,22 @@ fn Voyage.settle(edit self) {
   proved require @phase == :settling
 
   if @rock(repose) or not @spray.grains.is_empty() { return }
-
-  // Even her last small movement can dip a hatch, or tip a slope past its limit.
-  if not @is_swamped() and @cargo.is_at_rest(@pose.lean, repose) { @phase = :moored }
+  if @can_lie_still(repose) { @phase = :moored }
 }
 
 fn Voyage.sail(edit self) {
   proved require @phase == :at_sea
 
-  is_steady = not @rock(shaken_repose) and not @is_swamped()
+  is_steady = not @rock(shaken_repose) and @can_lie_still(shaken_repose)
   if edit @crossing is some(crossing) {
     crossing.advance(@cargo, @pose.lean)
     if crossing.is_over() and is_steady { @phase = :arrived }
   }
+}
+
+// Even her last small movement can swamp her, or tip a slope past its limit.
+fn Voyage.can_lie_still(self, steepest_slope: F64) -> Bool {
+  not @is_swamped() and @cargo.is_at_rest(@pose.lean, steepest_slope)
 }
 
 // The lean slides the grain, and the grain leans the ship. Returns whether either is still moving.
