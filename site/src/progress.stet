@@ -3,7 +3,7 @@ import storage
 import ./rules/bests { Progress, Stars }
 import ./rules/fleet
 
-live saved = storage.slot("grain-ship", Progress())
+live saved = storage.slot("grain-ship", Progress(), from_text: Progress.parse)
 
 pub live total = fleet.jobs.sum(job => Int(best(job.name)))
 

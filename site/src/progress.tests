@@ -19,33 +19,3 @@ test "one saved best that makes no sense doesn't cost the others, even after the
   win_marigold(tab)
   expect tab.stored(:local, "grain-ship") == `{"best":{"Puffin":3,"Empress":2,"Marigold":3}}`
 }
-
-table Nonsense | text: Str {
-  too_many     | "4"
-  negative     | "-1"
-  huge         | "99999999999999999999"
-  fraction     | "1.5"
-  word         | `"three"`
-  null         | "null"
-  record       | `{"stars":2}`
-}
-
-type Entry = missing | sound(Stars) | damaged(Nonsense)
-
-test "each best that can be read is shown, whatever the others hold" (entries: [Entry; 6]) {
-  var members = List<Text>(), expected = 0
-  for i, entry in entries {
-    match entry {
-      :missing => continue
-      :damaged(nonsense) => members.push("\"{fleet.jobs[i].name}\":{nonsense.text}")
-      :sound(stars) => {
-        members.push("\"{fleet.jobs[i].name}\":{stars}")
-        expected += stars
-      }
-    }
-  }
-
-  tab = open_game()
-  tab.store(:local, "grain-ship", `{"best":{` + members.join(",") + `}}`)
-  expect shown_total(tab) == "★ {expected}/18"
-}

@@ -22,3 +22,18 @@ pub fn Progress.record(edit self, ship_name: Str, stars: Stars) {
 
   @best[ship_name] = max(stars, @stars(ship_name))
 }
+
+pub fn Progress.parse(text: Str) -> Progress? { json.try_decode<Progress>(text) else salvage(text) }
+
+data Unchecked is Json { best: Map<Text, json.RawJson> }
+
+// Leaves out any best that makes no sense, so that it doesn't take the others with it.
+fn salvage(text: Str) -> Progress? {
+  saved = try json.try_decode<Unchecked>(text)
+  var progress = Progress()
+  for ship_name, best in saved.best {
+    if json.try_decode<Stars>(best.text()) is some(stars) { progress.record(ship_name, stars) }
+  }
+
+  progress
+}
