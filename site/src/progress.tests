@@ -19,3 +19,12 @@ test "one saved best that makes no sense doesn't cost the others, even after the
   win_marigold(tab)
   expect tab.stored(:local, "grain-ship") == `{"best":{"Puffin":3,"Empress":2,"Marigold":3}}`
 }
+
+// A browser has no lock on this key, so the other tab's save was made without seeing ours.
+test "stars outlast another tab's save in the same instant" {
+  tab = open_game()
+  win_marigold(tab)
+  tab.store(:local, "grain-ship", `{"best":{"Heron":2}}`)
+  tab.reload()
+  expect shown_total(tab) == "★ 5/18"
+}
