@@ -1,5 +1,5 @@
 import test_tabs { BrowserTab, css, wait }
-import ./playing { load_marigold, open_game }
+import ./playing { load_marigold, open_game, pour }
 
 with test_tabs
 
@@ -27,4 +27,28 @@ test "stars outlast another tab's save in the same instant" {
   tab.store(:local, "grain-ship", `{"best":{"Heron":2}}`)
   tab.reload()
   expect shown_total(tab) == "★ 5/18"
+}
+
+// A crash puts back an older text or none, and another tab or another version may leave any.
+test "whatever becomes of the list of bests, a ship keeps the most stars that she has earned" {
+  set_time_limit(120s)
+  tab = open_game()
+  win_marigold(tab)
+  for text in [none, some(""), `{"best":{"Mari`, `{"best":{}}`, `{"best":{"Marigold":1}}`] {
+    for is_heard in [true, false] {
+      tab.store(:local, "grain-ship", text, is_heard: is_heard)
+      expect shown_total(tab) == "★ 3/18"
+      tab.reload()
+      expect shown_total(tab) == "★ 3/18"
+    }
+  }
+
+  // Two stars are more than the list now has, but fewer than she has earned.
+  tab.click(css("#fleet"))
+  tab.click("Marigold, 3 stars")
+  pour(tab, 45, 100, 11)
+  win_marigold(tab)
+  expect tab.count(css(".earned")) == 2
+  tab.reload()
+  expect shown_total(tab) == "★ 3/18"
 }
