@@ -50,5 +50,15 @@ test "whatever becomes of the list of bests, a ship keeps the most stars that sh
   win_marigold(tab)
   expect tab.count(css(".earned")) == 2
   tab.reload()
-  expect shown_total(tab) == "★ 3/18"
+  expect shown_total(tab) == "★ 3/18" and tab.is_visible("Deliver 1,340 measures")
+}
+
+test "a tab that's already open hears of an award, and passes over one that it can't read" {
+  (playing_tab, idle_tab) = (open_game(), open_game())
+  idle_tab.store(:unsent, "grain-ship-award/Heron/3", `{"ship_name":"Heron","stars":7}`)
+  win_marigold(playing_tab)
+  idle_tab.store(:local, "grain-ship", none)
+  expect shown_total(idle_tab) == "★ 3/18"
+  expect idle_tab.stored(:unsent, "grain-ship-award/Marigold/3")
+    == `{"ship_name":"Marigold","stars":3}`
 }

@@ -4,6 +4,9 @@ import json { Json }
 pub const max_stars = 3
 pub type Stars = Int where 0 <= it <= max_stars
 
+pub data Award { ship_name: Text, stars: Stars }
+pub Award is Json { is_saved = true }
+
 // `best` goes by the ship's name.
 pub type Progress { best: Map<Text, Stars> = Map() }
   // No ship's best ever falls.
@@ -21,6 +24,20 @@ pub fn Progress.record(edit self, ship_name: Str, stars: Stars) {
   claim every name: Text { name == ship_name or @stars(name) == old @stars(name) }
 
   @best[ship_name] = max(stars, @stars(ship_name))
+}
+
+pub fn Progress.with_awards(self, awards: [Award]) -> Progress {
+  // Each ship has the best of what she had and what she's been awarded.
+  claim every name: Text { result.stars(name) >= @stars(name) }
+  claim every award in awards { result.stars(award.ship_name) >= award.stars }
+  claim every name: Text {
+    result.stars(name) == @stars(name)
+      or any award in awards { award.ship_name == name and award.stars == result.stars(name) }
+  }
+
+  var progress = self
+  for award in awards { progress.record(award.ship_name, award.stars) }
+  progress
 }
 
 pub fn Progress.parse(text: Str) -> Progress? { json.try_decode<Progress>(text) else salvage(text) }
