@@ -1,4 +1,5 @@
 // The state of the game, and the clock that runs it.
+import router
 import widgets/dialog
 import ./progress
 import ./rules/berth { Berth }
@@ -6,6 +7,8 @@ import ./rules/fleet
 import ./rules/pose { tick }
 import ./rules/score
 import ./rules/spout { Aim }
+
+const give_up_question = "Give up on this load?"
 
 pub var job_number: Size = progress.next_job()
 var berth = Berth(fleet.jobs[@job_number])
@@ -21,6 +24,7 @@ pub live aim = @voyage.aim
 pub live verdict = score.verdict(@voyage)
 pub live can_aim = @voyage.is_between_bursts()
 pub live arc = if @can_aim { some(@voyage.arc()) } else { none }
+live is_underway = not @voyage.bursts.is_empty() and @verdict is none
 
 pub live is_ready_to_sail =
   @phase == :moored and @voyage.faults().is_empty() and score.is_met(:deliver, @voyage)
@@ -57,19 +61,21 @@ pub fn start_over() { begin(@job_number) }
 pub action begin(number: Size) {
   skip if running
 
-  is_underway = not @voyage.bursts.is_empty() and @verdict is none
-  if is_underway
-      and not await dialog.confirm(
-        "Give up on this load?",
-        accept: "Give up",
-        decline: "Carry on",
-      ) {
+  if @is_underway
+      and not await dialog.confirm(give_up_question, accept: "Give up", decline: "Carry on") {
     return
   }
 
   @job_number = number
   @berth = Berth(fleet.jobs[number])
   Window.focus("pour")
+}
+
+// A load isn't saved, so it would go with the page.
+task guard_load {
+  run while @is_underway
+
+  await router.ask_before_leaving(give_up_question)
 }
 
 task run_clock {
