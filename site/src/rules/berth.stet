@@ -10,6 +10,11 @@ pub type Berth { pub readonly voyage: Voyage, pub readonly is_refused: Bool = fa
   claim every method except [declare_ready] {
     @is_refused == (old @is_refused and @voyage.phase == :moored)
   }
+  claim every method {
+    if old @is_refused and not @is_refused {
+      @voyage.phase == :pouring or @voyage.cargo.spilled > old @voyage.cargo.spilled
+    }
+  }
 
 pub fn Berth.new(job: Job) -> Berth {
   claim not result.is_refused
