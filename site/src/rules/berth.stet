@@ -31,7 +31,7 @@ pub fn Berth.pour(edit self) {
 }
 
 pub fn Berth.shovel_out(edit self, hold: Size) {
-  @is_refused = false
+  if @voyage.can_shovel(hold) { @is_refused = false }
   @voyage.shovel_out(hold)
 }
 

@@ -128,6 +128,10 @@ pub fn Voyage.is_between_bursts(self) -> Bool { @phase is :moored | :settling }
 pub fn Voyage.is_moving(self) -> Bool { @phase is :pouring | :settling | :at_sea | :sinking }
 pub fn Voyage.can_pour(self) -> Bool { @is_between_bursts() and @cargo.ashore > 0 }
 
+pub fn Voyage.can_shovel(self, hold: Size) -> Bool {
+  @is_between_bursts() and @cargo.piles[hold].measures() > 0
+}
+
 pub fn Voyage.finished_bursts(self) -> Size {
   if @phase == :pouring { @bursts.size - 1 } else { @bursts.size }
 }
@@ -181,7 +185,7 @@ pub fn Voyage.shovel_out(edit self, hold: Size) {
     @cargo.differs_by(old @cargo, hold, -min(25, (old @cargo).piles[hold].count()))
   }
 
-  if not @is_between_bursts() { return }
+  if not @can_shovel(hold) { return }
   hatch = @pose.to_world(at(@job.ship.holds[hold].middle(), @job.ship.hatch_top()))
   for i in 0..shovelful {
     if @cargo.shovel_out(hold) { @spray.bounce(hatch, i, drift: 3.0.copysign(hatch.x)) }
