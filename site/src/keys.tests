@@ -41,3 +41,11 @@ test "the help lists the keys" {
   tab.press("escape")
   expect not tab.is_visible("Raise the spout")
 }
+
+test "a slider still has the arrow keys after a burst" {
+  tab = open_game()
+  tab.press_in("Duration", "p")
+  wait(20s)
+  tab.press("right")
+  expect dials(tab) == ["45°", "45%", "2.1 s"]
+}
