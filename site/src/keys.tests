@@ -1,5 +1,5 @@
-import test_tabs { wait }
-import ./playing { dials, open_game, tally }
+import test_tabs { css, wait }
+import ./playing { dials, open_game, pour, tally }
 
 with test_tabs
 
@@ -48,4 +48,31 @@ test "a slider still has the arrow keys after a burst" {
   wait(20s)
   tab.press("right")
   expect dials(tab) == ["45°", "45%", "2.1 s"]
+}
+
+test "every control that Tab reaches keeps the focus through a burst" {
+  set_time_limit(120s)
+  tab = open_game()
+  for force in [15, 58, 36] { pour(tab, 30, force, 1) }
+  tab.focus(css("#fleet"))
+  var names = List<Text>()
+  while names.last() != "Declare her ready" {
+    name = tab.name_of(css(":focus"))
+    tab.press("p")
+    expect tab.is_visible("Pouring…")
+    wait(10s)
+    expect tab.is_focused(name)
+    names.push(name)
+    tab.press("tab")
+  }
+
+  expect ["Angle", "Pour 10", "Shovel out hold 3"].all(name => names.has(name))
+}
+
+test "a shovel keeps the focus when it has emptied its hold" {
+  tab = open_game()
+  pour(tab, 30, 36, 1)
+  tab.press_in("Shovel out hold 2", "enter")
+  wait(10s)
+  expect tab.is_disabled("Shovel out hold 2") and tab.is_focused("Shovel out hold 2")
 }
