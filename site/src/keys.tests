@@ -76,3 +76,20 @@ test "a shovel keeps the focus when it has emptied its hold" {
   wait(10s)
   expect tab.is_disabled("Shovel out hold 2") and tab.is_focused("Shovel out hold 2")
 }
+
+test "a locked slider doesn't move, and gives the focus to the result" {
+  tab = open_game()
+  tab.press_in("Duration", "p")
+  for key in ["right", "end"] { tab.press(key) }
+  tab.point_at("Force", 5.0, 5.0)
+  tab.pointer_down()
+  tab.pointer_up()
+  expect (tab.value("Force"), tab.value("Duration")) == ("45", "20")
+  wait(10s)
+  expect dials(tab) == ["45°", "45%", "2.0 s"]
+
+  tab.press_in("Duration", "r")
+  tab.click("Sail anyway")
+  wait(25s)
+  expect tab.is_focused("Load her again")
+}

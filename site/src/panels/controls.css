@@ -2,6 +2,7 @@
 .dial { grid-template-columns: 1fr auto; align-items: baseline; gap: 0.2rem }
 .dial span { grid-area: 1 / 1; color: var(--faint) }
 .dial input { grid-column: 1 / -1; width: 100%; min-width: 0 }
+.dial input[aria-disabled="true"] { opacity: 0.5; cursor: not-allowed }
 .reading { grid-area: 1 / -2; color: var(--wheat); font-size: 1.15rem; font-variant-numeric: tabular-nums }
 .trigger { display: grid; gap: 0.2rem; text-align: center }
 .trigger button { min-height: 2.6rem; font-size: 1.05rem; font-weight: 700 }

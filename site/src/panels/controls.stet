@@ -11,6 +11,8 @@ live target = match harbor.arc?.landing {
   none => "The spout is locked"
 }
 
+// A control that's really disabled would lose the focus at every burst. So these only look it, and
+// the rules ignore them.
 pub view Controls() {
   live aim = harbor.aim
 
@@ -40,7 +42,6 @@ pub view Controls() {
       on.turn={harbor.set_aim(@aim.nudged(tenths: value - @aim.tenths))}
     />
     <div class="trigger">
-      // A button that's really disabled would lose the focus at every burst.
       <button
         id="pour"
         class="primary"
@@ -74,7 +75,7 @@ view Dial(name: Str, reading: Str, low: Int, high: Int, setting: Int, on.turn: I
       aria-valuetext={reading}
       min={low}
       max={high}
-      disabled={not harbor.can_aim}
+      aria-disabled={not harbor.can_aim}
       value={setting}
       on.input={on.turn(value)}
       on.keydown={if event.key.starts_with("Arrow") { event.stop_propagation() }}

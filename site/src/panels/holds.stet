@@ -28,7 +28,7 @@ view HoldGauge(index: Size, pile: Pile) {
       class="icon ghost"
       aria-label="Shovel out hold {index + 1}"
       data-tip="Shovel {shovelful} measures overboard"
-      disabled={not harbor.voyage.can_shovel(index)}
+      aria-disabled={not harbor.voyage.can_shovel(index)}
       on.click={harbor.shovel_out(index)}
     >
       <Icon name={icons.shovel}/>
