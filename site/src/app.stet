@@ -25,6 +25,8 @@ import ./sound
 claim before progress.record(_, stars) { score.stars returned stars }
 claim never uses Storage.set except [progress.record, sound.Switch]
 
+with sound.Sounds = sound.Synthesizer {}
+
 type Popup = roster | logbook | help
 
 var popup: Popup? = none

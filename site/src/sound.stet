@@ -6,6 +6,13 @@ import storage
 import ./harbor
 import ./rules/score
 
+pub type Sound = hiss | horn | swell | chime(star: Size) | flood
+
+// A test can put its own in place of the synthesizer, and listen.
+pub port Sounds {
+  play(sound: Sound)
+}
+
 live muted = storage.slot("grain-ship-muted", false)
 
 // A browser allows sound only after a click or a key press, so this is made for the first one.
@@ -27,7 +34,7 @@ task hiss {
   run while harbor.voyage.stream.unpoured > 0
 
   loop {
-    rush(3800.0, seconds: 0.4, loudness: 0.05)
+    play(:hiss)
     await sleep(200ms)
   }
 }
@@ -37,16 +44,34 @@ task announce {
 
   match harbor.phase {
     :at_sea => {
-      for pitch in [110.0, 138.6] { tone(pitch, :sawtooth, loudness: 0.06) }
+      play(:horn)
       await sleep(3s)
-      rush(320.0, seconds: 7.0, loudness: 0.3)
+      play(:swell)
     }
-    :arrived => for pitch in [523.3, 659.3, 784.0][..score.stars(harbor.voyage)] {
+    :arrived => for star in 0..score.stars(harbor.voyage) {
       await sleep(250ms)
-      tone(pitch, :triangle, loudness: 0.15)
+      play(:chime(star))
     }
-    :sinking => rush(160.0, seconds: 4.0, loudness: 0.5)
+    :sinking => play(:flood)
     :moored | :pouring | :settling | :lost => return
+  }
+}
+
+fn play(sound: Sound) {
+  if not @muted.value { Sounds.play(sound) }
+}
+
+pub data Synthesizer {}
+
+pub Synthesizer is Sounds {
+  fn play(self, sound: Sound) {
+    match sound {
+      :hiss => rush(3800.0, seconds: 0.4, loudness: 0.05)
+      :horn => for pitch in [110.0, 138.6] { tone(pitch, :sawtooth, loudness: 0.06) }
+      :swell => rush(320.0, seconds: 7.0, loudness: 0.3)
+      :chime(star) => tone([523.3, 659.3, 784.0][star], :triangle, loudness: 0.15)
+      :flood => rush(160.0, seconds: 4.0, loudness: 0.5)
+    }
   }
 }
 
@@ -60,7 +85,7 @@ task fall_silent {
 }
 
 fn open_speaker() -> Speaker? {
-  if @muted.value or not window.supports("AudioContext") { return none }
+  if not window.supports("AudioContext") { return none }
   if @speaker is none {
     @speaker = Speaker { context: AudioContext(), noise: white_noise() }
   }

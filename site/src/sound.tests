@@ -16,3 +16,26 @@ test "muting part way through upsets nothing, and is remembered" with test_tabs 
   tab.reload()
   expect tab.attribute("Mute", "aria-pressed") == "true"
 }
+
+type Silence {}
+
+Silence is Sounds {
+  fn play(self, _sound: Sound) {}
+}
+
+fn heard() -> List<Sound> { Sounds.play.calls.map(call => call.args.sound) }
+
+test "each part of a voyage has its sound, unless it's muted" with test_tabs, Sounds = Silence {} {
+  tab = open_game()
+  load_marigold(tab)
+  expect heard().is_empty()
+
+  // Spilling this much leaves her two stars.
+  tab.click("Mute")
+  pour(tab, 45, 100, 11)
+  hisses = heard()
+  expect hisses.size >= 5 and hisses.all(sound => sound == :hiss)
+  tab.click("Declare her ready")
+  wait(25s)
+  expect heard() == hisses + [:horn, :swell, :chime(0), :chime(1)]
+}
