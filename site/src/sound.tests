@@ -39,3 +39,14 @@ test "each part of a voyage has its sound, unless it's muted" with test_tabs, So
   wait(25s)
   expect heard() == hisses + [:horn, :swell, :chime(0), :chime(1)]
 }
+
+test "the spout doesn't go on hissing in a hidden tab" with test_tabs, Sounds = Silence {} {
+  tab = open_game()
+  tab.click("Mute")
+  tab.click("Pour 200")
+  wait(1s)
+  tab.hide()
+  so_far = heard().size
+  wait(1m)
+  expect so_far > 0 and heard().size == so_far
+}
