@@ -50,3 +50,28 @@ test "the spout doesn't go on hissing in a hidden tab" with test_tabs, Sounds = 
   wait(1m)
   expect so_far > 0 and heard().size == so_far
 }
+
+test "whenever the tab is hidden, the sound waits for it" with test_tabs, Sounds = Silence {} {
+  tab = open_game()
+  tab.click("Mute")
+  away_at = each(0..12) * 2
+  for second in 0..28 {
+    if second == 0 { tab.click("Pour 200") }
+    if second == 10 {
+      for button in ["Declare her ready", "Sail anyway"] { tab.click(button) }
+    }
+
+    if second == away_at {
+      tab.hide()
+      so_far = heard().size
+      wait(10s)
+      expect heard().size == so_far
+      tab.show()
+    }
+
+    wait(1s)
+  }
+
+  expect heard().count(sound => sound == :hiss) >= 10
+  expect heard().filter(sound => sound != :hiss) == [:horn, :swell]
+}

@@ -31,8 +31,9 @@ pub fn Progress.with_awards(self, awards: [Award]) -> Progress {
   claim every name: Text { result.stars(name) >= @stars(name) }
   claim every award in awards { result.stars(award.ship_name) >= award.stars }
   claim every name: Text {
-    result.stars(name) == @stars(name)
-      or any award in awards { award.ship_name == name and award.stars == result.stars(name) }
+    result.stars(name) == @stars(name) or any award in awards {
+      award.ship_name == name and award.stars == result.stars(name)
+    }
   }
 
   var progress = self
