@@ -3,6 +3,7 @@ import browser
 import icons { Icon }
 import random
 import storage
+import tab
 import ./harbor
 import ./rules/score
 
@@ -31,7 +32,7 @@ pub view Switch() {
 }
 
 task hiss {
-  run while harbor.voyage.stream.unpoured > 0
+  run while harbor.voyage.stream.unpoured > 0 and tab.visible
 
   loop {
     play(:hiss)
@@ -39,15 +40,17 @@ task hiss {
   }
 }
 
+task roar {
+  run while harbor.voyage.crossing is some(crossing) and crossing.seconds >= 3.0
+
+  play(:swell)
+}
+
 task announce {
   restart on harbor.phase
 
   match harbor.phase {
-    :at_sea => {
-      play(:horn)
-      await sleep(3s)
-      play(:swell)
-    }
+    :at_sea => play(:horn)
     :arrived => for star in 0..score.stars(harbor.voyage) {
       await sleep(250ms)
       play(:chime(star))
@@ -57,8 +60,9 @@ task announce {
   }
 }
 
+// The game stands still in a hidden tab, but timers don't.
 fn play(sound: Sound) {
-  if not @muted.value { Sounds.play(sound) }
+  if tab.visible and not @muted.value { Sounds.play(sound) }
 }
 
 pub data Synthesizer {}
