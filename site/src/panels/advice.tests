@@ -26,3 +26,11 @@ test "the advice says when the order can no longer be filled" {
   pour(tab, 45, 100, 1)
   expect said(tab).contains("too little left")
 }
+
+test "once the silo is empty, the advice for a lean is to shovel" {
+  tab = open_game()
+  for force in [15, 58, 36] { pour(tab, 30, force, 40) }
+  pour(tab, 30, 14, 20)
+  pour(tab, 45, 100, 60)
+  expect said(tab) == "0 in, 600 spilled. She leans left, so shovel some out on that side."
+}
