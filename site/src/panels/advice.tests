@@ -1,5 +1,9 @@
 import test_tabs { BrowserTab, css }
 import ../playing { open_game, pour }
+import ../rules/fleet
+import ../rules/pile { Pile }
+import ../rules/samples { pour_into, run_out }
+import ../rules/spout { Aim }
 
 with test_tabs
 
@@ -33,4 +37,31 @@ test "once the silo is empty, the advice for a lean is to shovel" {
   pour(tab, 30, 14, 20)
   pour(tab, 45, 100, 60)
   expect said(tab) == "0 in, 600 spilled. She leans left, so shovel some out on that side."
+}
+
+// The piles whose holds lie mostly to the left of the keel if `side` is -1, or to the right if
+// it's 1.
+fn piles_to(voyage: Voyage, side: F64) -> List<Pile> {
+  var piles = List<Pile>()
+  for i, hold in voyage.job.ship.holds {
+    if (hold.left + hold.right()) * side > 0.01 { piles.push(voyage.cargo.piles[i]) }
+  }
+
+  piles
+}
+
+test "in any game, the advice for a lean can be followed" (number: u8, holds: [u8; 7]) {
+  set_time_limit(180s)
+  var voyage = Voyage(fleet.jobs[number % fleet.jobs.size])
+  for hold in holds {
+    pour_into(edit voyage, hold % voyage.cargo.piles.size, Aim { angle: 35, tenths: 40 })
+    run_out(edit voyage)
+    if voyage.phase == :lost { break }
+    text = advice(voyage)
+    low = if voyage.pose.lean < 0.0 { -1.0 } else { 1.0 }
+    can_load = voyage.can_pour() and piles_to(voyage, -low).any(pile => not pile.is_full())
+    can_lighten = piles_to(voyage, low).any(pile => pile.measures() > 0)
+    expect can_load or not text.contains("needs weight")
+    expect can_lighten or not text.contains("shovel some out on that side")
+  }
 }

@@ -3,8 +3,8 @@ import ./fleet
 import ./hydrostatics
 import ./job { Job }
 import ./pile { Column }
-import ./samples { run_out }
-import ./spout { Aim, Force }
+import ./samples { pour_into, run_out }
+import ./spout { Aim }
 import ./survey
 import ./vector { at }
 import ./voyage { Voyage }
@@ -63,19 +63,6 @@ fn settle_and_check(edit voyage: Voyage) {
   expect_balanced(voyage)
   expect_fair_survey(voyage)
   expect_piles_at_rest(voyage)
-}
-
-// Most aims miss the ship. So this changes the force to suit the hatch, if any force does.
-fn pour_into(edit voyage: Voyage, hold: Int, aim: Aim) {
-  var forces = List<Force>()
-  for force in 1..=100 by 3 {
-    voyage.set_aim(Aim { ..aim, force })
-    if voyage.arc().landing is :in_hold(hit, _) and hit == hold { forces.push(force) }
-  }
-
-  voyage.set_aim(Aim { ..aim, force: forces.get(forces.size / 2) else aim.force })
-  voyage.pour()
-  while voyage.phase == :pouring { voyage.advance() }
 }
 
 type Shovelfuls = Int where 0 <= it <= 4

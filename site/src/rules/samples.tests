@@ -2,7 +2,7 @@
 import ./cargo { Cargo }
 import ./job { Goals, Job }
 import ./ship { Ship, Weight, lay_out }
-import ./spout { Aim }
+import ./spout { Aim, Force }
 import ./vector { at }
 import ./voyage { Voyage }
 
@@ -51,4 +51,17 @@ pub fn burst(edit voyage: Voyage, aim: Aim) {
   voyage.set_aim(aim)
   voyage.pour()
   run_out(edit voyage)
+}
+
+// Most aims miss the ship. So this changes the force to suit the hatch, if any force does.
+pub fn pour_into(edit voyage: Voyage, hold: Int, aim: Aim) {
+  var forces = List<Force>()
+  for force in 1..=100 by 3 {
+    voyage.set_aim(Aim { ..aim, force })
+    if voyage.arc().landing is :in_hold(hit, _) and hit == hold { forces.push(force) }
+  }
+
+  voyage.set_aim(Aim { ..aim, force: forces.get(forces.size / 2) else aim.force })
+  voyage.pour()
+  while voyage.phase == :pouring { voyage.advance() }
 }
