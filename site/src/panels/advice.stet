@@ -2,13 +2,27 @@
 import ../harbor
 import ../rules/voyage { Voyage }
 
+fn can_load_high_side(voyage: Voyage) -> Bool {
+  for i, hold in voyage.job.ship.holds {
+    // Rounding keeps a hold that's amidships from counting for either side.
+    is_high = hold.middle().round_to(2) * voyage.pose.lean < 0.0
+    if is_high and not voyage.cargo.piles[i].is_full() { return voyage.cargo.ashore > 0 }
+  }
+
+  false
+}
+
 fn next_step(voyage: Voyage) -> Text {
   shortfall = voyage.job.goals.order - voyage.cargo.aboard()
   (low, high) = if voyage.pose.lean < 0.0 { ("left", "right") } else { ("right", "left") }
   if shortfall > voyage.cargo.ashore {
     "There's too little left to fill the order, so you may want to start over."
   } else if voyage.faults().has(:leans_too_far) {
-    "She leans {low}, and needs weight on the {high}."
+    if can_load_high_side(voyage) {
+      "She leans {low}, and needs weight on the {high}."
+    } else {
+      "She leans {low}, so shovel some out on that side."
+    }
   } else if voyage.faults().has(:mark_underwater) {
     "Her mark is under. Level her, or shovel some out."
   } else if shortfall > 0 {

@@ -62,6 +62,6 @@ test "in any game, the advice for a lean can be followed" (number: u8, holds: [u
     can_load = voyage.can_pour() and piles_to(voyage, -low).any(pile => not pile.is_full())
     can_lighten = piles_to(voyage, low).any(pile => pile.measures() > 0)
     expect can_load or not text.contains("needs weight")
-    expect can_lighten or not text.contains("shovel some out on that side")
+    expect (can_lighten and not can_load) or not text.contains("shovel some out on that side")
   }
 }
