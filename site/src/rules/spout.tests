@@ -30,3 +30,15 @@ test "the stream stays narrow" (aim: Aim, number: u16) {
   stray = aim.scattered(number) - aim.velocity()
   expect stray.x.hypot(stray.y) < 0.6
 }
+
+test "a burst's measures stray to every side of its aim, and center on it" (aim: Aim) {
+  strays = List.filled_by(600, number => aim.scattered(number) - aim.velocity())
+
+  // Turned like this, x is along the aim and y is across it.
+  turned = strays.map(stray => stray.turned(F64(aim.angle)))
+  for offsets in [turned.map(stray => stray.x), turned.map(stray => stray.y)] {
+    expect offsets.count(offset => offset > 0.03) > 150
+    expect offsets.count(offset => offset < -0.03) > 150
+    expect (offsets.sum() / 600.0).abs() < 0.02
+  }
+}

@@ -208,3 +208,34 @@ test "a ship doesn't arrive while the last of her roll has left a pile about to 
 
   expect 0.0 < stands < slides < 1.0
 }
+
+test "ten knots of wind carry grain half a meter in its first second" {
+  knots = each(-10, 10)
+  var still = Voyage(box_job), blown = Voyage(Job { ..box_job, winds: [knots] })
+  still.pour()
+  blown.pour()
+  for _ in 0..120 {
+    still.advance()
+    blown.advance()
+  }
+
+  drift = blown.stream.airborne[0].position - still.stream.airborne[0].position
+  expect drift.x.is_near(0.5.copysign(F64(knots)), 0.001) and drift.y == 0.0
+}
+
+test "at sea a heap slumps nearly level, even with no swell" {
+  var voyage = Voyage(Job { ..box_job, swell_height: 0.0 })
+  burst(edit voyage, Aim { ..middle_hatch, tenths: 20 })
+  expect voyage.depart()
+  run_out(edit voyage)
+  levels = voyage.cargo.piles[1].columns.map(column => column.level)
+  for i in 1..levels.size { expect (levels[i] - levels[i - 1]).abs() <= 2 }
+  expect (voyage.crossing?.shifted else 0) > 10
+}
+
+// Its step's roughness holds 0.618 of a measure, and the rest of it makes a slope of 2.19°.
+test "at sea a lone measure slides once a list of 3.81° makes its slope 6°" {
+  (gentle, steep) = (sailed_off_balance(0.57, 1), sailed_off_balance(0.59, 1))
+  expect 3.7 < gentle.pose.lean < 3.81 < steep.pose.lean < 3.9
+  expect gentle.crossing?.shifted == 0 and steep.crossing?.shifted == 1
+}
