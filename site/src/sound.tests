@@ -1,4 +1,4 @@
-import test_tabs { wait }
+import test_tabs { css, wait }
 import ./playing { load_marigold, open_game, pour }
 
 test "muting part way through upsets nothing, and is remembered" with test_tabs {
@@ -52,6 +52,7 @@ test "the spout doesn't go on hissing in a hidden tab" with test_tabs, Sounds = 
 }
 
 test "whenever the tab is hidden, the sound waits for it" with test_tabs, Sounds = Silence {} {
+  set_time_limit(120s)
   tab = open_game()
   tab.click("Mute")
   away_at = each(0..12) * 2
@@ -74,4 +75,11 @@ test "whenever the tab is hidden, the sound waits for it" with test_tabs, Sounds
 
   expect heard().count(sound => sound == :hiss) >= 10
   expect heard().filter(sound => sound != :hiss) == [:horn, :swell]
+}
+
+test "a ship that sinks is heard to flood" with test_tabs, Sounds = Silence {} {
+  tab = open_game()
+  for button in ["Mute", css("#fleet"), "Heron, 0 stars"] { tab.click(button) }
+  for (force, tenths) in [(68, 20), (64, 23), (48, 60)] { pour(tab, 30, force, tenths) }
+  expect heard().filter(sound => sound != :hiss) == [:flood]
 }

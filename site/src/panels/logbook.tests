@@ -13,3 +13,12 @@ test "the logbook lists each burst with what became of it" with test_tabs {
   rows = tab.texts(css(".logbook td")).filter(text => not text.is_empty()).join(" | ")
   expect rows == "1 | 30° | 41% | 2.5 s | Calm | 250 | 0 | 2 | 45° | 100% | 0.4 s | Calm | 0 | 40"
 }
+
+test "each burst is listed with the wind that it met" with test_tabs {
+  tab = open_game()
+  tab.click(css("#fleet"))
+  tab.click("Empress, 0 stars")
+  for _ in 0..2 { pour(tab, 45, 45, 1) }
+  tab.click("Logbook")
+  expect tab.texts(css(".logbook td:nth-child(5)")) == ["← 4 kn", "5 kn →"]
+}

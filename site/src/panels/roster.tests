@@ -40,6 +40,11 @@ test "two tabs that sail at once keep each other's stars" {
   first.click("Declare her ready")
   sail(second)
   expect first.is_visible("★ 6/18") and second.is_visible("★ 6/18")
+
+  // This is what the list holds if the second tab saved it without seeing the first one's stars.
+  first.store(:local, "grain-ship", `{"best":{"Crooked Meg":3}}`)
+  first.reload()
+  expect first.is_visible("★ 6/18") and first.stored_keys(:unsent).size == 2
 }
 
 test "stars from an earlier visit are read, and a better try raises just its own ship's" {

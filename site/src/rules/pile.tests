@@ -65,3 +65,10 @@ test "a very wide pile comes to rest" {
 }
 
 expect pile_of([1, 5, 9]).shifted_from(pile_of([6, 4, 5])) == 5
+
+test "the shovel takes from the top of a heap" {
+  var pile = Pile([9, 9, 9])
+  for column in [0, 1, 1, 1, 2] { expect pile.add(column) }
+  for _ in 0..2 { expect pile.remove() }
+  expect pile.columns.map(column => column.level) == [1, 1, 1]
+}

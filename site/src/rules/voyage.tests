@@ -1,4 +1,5 @@
 import ./fleet
+import ./hydrostatics
 import ./samples { box_job, box_ship, burst, run_out, stowed }
 import ./ship { Ship }
 
@@ -238,4 +239,10 @@ test "at sea a lone measure slides once a list of 3.81° makes its slope 6°" {
   (gentle, steep) = (sailed_off_balance(0.57, 1), sailed_off_balance(0.59, 1))
   expect 3.7 < gentle.pose.lean < 3.81 < steep.pose.lean < 3.9
   expect gentle.crossing?.shifted == 0 and steep.crossing?.shifted == 1
+}
+
+test "a ship has stopped rolling by the time that she arrives" {
+  voyage = sailed([330, 320, 330])
+  expect hydrostatics.lever(box_ship, voyage.cargo, voyage.pose.lean - 0.05) > 0.0
+  expect hydrostatics.lever(box_ship, voyage.cargo, voyage.pose.lean + 0.05) < 0.0
 }
