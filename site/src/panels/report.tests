@@ -7,7 +7,7 @@ test "a well loaded ship earns three stars" {
   tab = open_game()
   expect tab.texts(css(".terms")) == [
     "Deliver 1,200 measures",
-    "Let at most 110 shift in the swell",
+    "Let at most 110 shift at sea",
     "At most 6 bursts and 100 spilled",
   ]
   load_marigold(tab)

@@ -28,7 +28,7 @@ expect mark(-0.001) == "1 cm under"
 pub fn terms(goal: Goal, goals: Goals) -> Text {
   match goal {
     :deliver => "Deliver {goals.order.with_commas()} measures"
-    :stay_put => "Let at most {goals.shifted} shift in the swell"
+    :stay_put => "Let at most {goals.shifted} shift at sea"
     :work_neatly => "At most {goals.bursts} bursts and {goals.spilled} spilled"
   }
 }
