@@ -28,6 +28,16 @@ pub fn load_marigold(tab: BrowserTab) {
   for force in [15, 58, 36] { pour(tab, 30, force, 40) }
 }
 
+// Each burst is an angle, a force and tenths of a second.
+pub fn load_heron(tab: BrowserTab, bursts: [(Int, Int, Int)]) {
+  tab.click(css("#fleet"))
+  tab.click(css(".ships button", showing: "Heron"))
+  for (angle, force, tenths) in bursts { pour(tab, angle, force, tenths) }
+}
+
+// These leave 330, 300 and 210 in the Heron's holds. She passes her survey, and capsizes.
+pub const loose_load = [(30, 14, 14), (30, 66, 21), (40, 20, 11), (40, 42, 30), (40, 17, 8)]
+
 // The measures that are aboard, spilled and ashore.
 pub fn tally(tab: BrowserTab) -> List<Text> { tab.texts(css(".tally dd")) }
 pub fn survey(tab: BrowserTab) -> List<Text> { tab.texts(css(".survey dd")) }

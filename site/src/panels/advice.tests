@@ -1,5 +1,5 @@
-import test_tabs { BrowserTab, css }
-import ../playing { open_game, pour }
+import test_tabs { BrowserTab, css, wait }
+import ../playing { load_heron, loose_load, open_game, pour }
 import ../rules/fleet
 import ../rules/pile { Pile }
 import ../rules/samples { pour_into, run_out }
@@ -64,4 +64,24 @@ test "in any game, the advice for a lean can be followed" (number: u8, holds: [u
     expect can_load or not text.contains("needs weight")
     expect (can_lighten and not can_load) or not text.contains("shovel some out on that side")
   }
+}
+
+const warning = "The harbor master will pass her, but the swell would roll her over."
+
+fn loads(tab: BrowserTab) -> List<Text> { tab.texts(css(".stowed")) }
+fn results(tab: BrowserTab) -> List<Text> { tab.texts(css(".report h2, .result")) }
+fn looks_alarming(tab: BrowserTab) -> Bool { tab.count(css(".advice.warning")) == 1 }
+fn is_highlighted(tab: BrowserTab) -> Bool { tab.count(css("#declare.primary")) == 1 }
+
+test "a ship that would capsize is warned of, and still sails with no question" {
+  tab = open_game()
+  load_heron(tab, loose_load)
+  expect loads(tab) == ["330", "300", "210"]
+  expect said(tab) == "80 in, 0 spilled. {warning}"
+  expect looks_alarming(tab) and not is_highlighted(tab)
+  tab.click("Declare her ready")
+  expect tab.is_visible("She has sailed") and not looks_alarming(tab)
+  wait(25s)
+  expect results(tab) == ["She capsized", "0 aboard", "340 shifted", "5 bursts, 840 spilled"]
+  expect tab.count(css(".earned")) == 0
 }
