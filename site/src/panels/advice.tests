@@ -1,8 +1,9 @@
 import test_tabs { BrowserTab, css, wait }
 import ../playing { load_heron, loose_load, open_game, pour }
+import ../rules/berth { Berth }
 import ../rules/fleet
 import ../rules/pile { Pile }
-import ../rules/samples { pour_into, run_out }
+import ../rules/samples { aimed_at, pour_into, run_out, solutions }
 import ../rules/spout { Aim }
 
 with test_tabs
@@ -84,4 +85,68 @@ test "a ship that would capsize is warned of, and still sails with no question" 
   wait(25s)
   expect results(tab) == ["She capsized", "0 aboard", "340 shifted", "5 bursts, 840 spilled"]
   expect tab.count(css(".earned")) == 0
+}
+
+fn pour_from(edit berth: Berth, aim: Aim) {
+  berth.set_aim(aim)
+  berth.pour()
+  while berth.voyage.phase == :pouring { berth.advance() }
+}
+
+fn wait_for(edit berth: Berth) {
+  while berth.voyage.is_moving() { berth.advance() }
+}
+
+// The player may fiddle with the spout, and let time pass, before declaring her ready.
+fn expect_true_advice(take berth: Berth, idle_aim: Aim) {
+  text = advice(berth.voyage)
+  has_order = berth.voyage.cargo.aboard() >= berth.voyage.job.goals.order
+  berth.set_aim(idle_aim)
+  berth.advance()
+  expect advice(berth.voyage) == text
+
+  berth.declare_ready()
+  if has_order { wait_for(edit berth) }
+  expect text.ends_with("She's fit to sail.") == (has_order and berth.voyage.phase == :arrived)
+  expect text.ends_with(warning) == (has_order and berth.voyage.phase == :lost)
+}
+
+type TopUp = Int where 1 <= it <= 15
+
+// A player who doesn't wait shovels while she's still rocking.
+data Turn { hold: u8, tenths: TopUp, shoveled_hold: u8?, is_hurried: Bool, idle_aim: Aim }
+
+// Few loads that are drawn from nothing would pass the harbor master, so these begin with one that
+// does. Half are the Heron's, which is the nearest to capsizing.
+test "in any game, a ship that's called fit arrives, and one that's warned of capsizes" (
+  ship: u8,
+  is_heron: Bool,
+  turns: [Turn; 3],
+) {
+  set_time_limit(240s)
+  number = if is_heron { 4 } else { ship % fleet.jobs.size }
+  var berth = Berth(fleet.jobs[number])
+  for (angle, force, tenths) in solutions[number] {
+    pour_from(edit berth, Aim { angle, force, tenths })
+    wait_for(edit berth)
+  }
+
+  holds = berth.voyage.cargo.piles.size
+  for turn in turns {
+    pour_from(edit berth, aimed_at(berth.voyage, turn.hold % holds, Aim {
+      angle: 35,
+      tenths: turn.tenths,
+    }))
+
+    if not turn.is_hurried {
+      wait_for(edit berth)
+      expect_true_advice(berth, turn.idle_aim)
+    }
+
+    if turn.shoveled_hold is some(hold) {
+      berth.shovel_out(hold % holds)
+      wait_for(edit berth)
+      expect_true_advice(berth, turn.idle_aim)
+    }
+  }
 }

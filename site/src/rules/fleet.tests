@@ -1,16 +1,7 @@
-import ./samples { burst, run_out }
+import ./samples { burst, run_out, solutions }
 import ./score
-import ./spout { Aim, Angle, Force, Tenths }
+import ./spout { Aim }
 import ./voyage { Voyage }
-
-const solutions: List<List<(Angle, Force, Tenths)>> = [
-  [(30, 15, 40), (30, 58, 40), (30, 36, 40)],
-  [(40, 20, 34), (35, 63, 34), (30, 63, 34), (45, 23, 34)],
-  [(30, 41, 45), (30, 65, 31), (30, 40, 45), (30, 61, 30)],
-  [(30, 26, 45), (65, 64, 45), (30, 29, 45), (40, 49, 45)],
-  [(30, 14, 14), (30, 66, 21), (30, 15, 15), (30, 64, 22), (30, 17, 14)],
-  [(30, 47, 47), (45, 72, 33), (50, 1, 59), (30, 80, 34), (30, 36, 48)],
-]
 
 test "every ship can be loaded for three stars" {
   number = each(0..jobs.size)

@@ -2,7 +2,7 @@
 import ./cargo { Cargo }
 import ./job { Goals, Job }
 import ./ship { Ship, Weight, lay_out }
-import ./spout { Aim, Force }
+import ./spout { Aim, Angle, Force, Tenths }
 import ./vector { at }
 import ./voyage { Voyage }
 
@@ -54,14 +54,28 @@ pub fn burst(edit voyage: Voyage, aim: Aim) {
 }
 
 // Most aims miss the ship. So this changes the force to suit the hatch, if any force does.
-pub fn pour_into(edit voyage: Voyage, hold: Int, aim: Aim) {
+pub fn aimed_at(take voyage: Voyage, hold: Int, aim: Aim) -> Aim {
   var forces = List<Force>()
   for force in 1..=100 by 3 {
     voyage.set_aim(Aim { ..aim, force })
     if voyage.arc().landing is :in_hold(hit, _) and hit == hold { forces.push(force) }
   }
 
-  voyage.set_aim(Aim { ..aim, force: forces.get(forces.size / 2) else aim.force })
+  Aim { ..aim, force: forces.get(forces.size / 2) else aim.force }
+}
+
+pub fn pour_into(edit voyage: Voyage, hold: Int, aim: Aim) {
+  voyage.set_aim(aimed_at(voyage, hold, aim))
   voyage.pour()
   while voyage.phase == :pouring { voyage.advance() }
 }
+
+// A way to earn three stars on each of the fleet's ships.
+pub const solutions: List<List<(Angle, Force, Tenths)>> = [
+  [(30, 15, 40), (30, 58, 40), (30, 36, 40)],
+  [(40, 20, 34), (35, 63, 34), (30, 63, 34), (45, 23, 34)],
+  [(30, 41, 45), (30, 65, 31), (30, 40, 45), (30, 61, 30)],
+  [(30, 26, 45), (65, 64, 45), (30, 29, 45), (40, 49, 45)],
+  [(30, 14, 14), (30, 66, 21), (30, 15, 15), (30, 64, 22), (30, 17, 14)],
+  [(30, 47, 47), (45, 72, 33), (50, 1, 59), (30, 80, 34), (30, 36, 48)],
+]
