@@ -15,6 +15,7 @@ var berth = Berth(fleet.jobs[@job_number])
 
 // Views read these parts, so that each is redrawn only when its own part changes.
 pub live voyage = @berth.voyage
+pub live forecast = @berth.forecast
 pub live is_refused = @berth.is_refused
 pub live job = @voyage.job
 pub live phase = @voyage.phase
@@ -25,9 +26,6 @@ pub live verdict = score.verdict(@voyage)
 pub live can_aim = @voyage.is_between_bursts()
 pub live arc = if @can_aim { some(@voyage.arc()) } else { none }
 live is_underway = not @voyage.bursts.is_empty() and @verdict is none
-
-pub live is_ready_to_sail =
-  @phase == :moored and @voyage.faults().is_empty() and score.is_met(:deliver, @voyage)
 
 pub fn set_aim(new_aim: Aim) { @berth.set_aim(new_aim) }
 pub fn pour() { @berth.pour() }

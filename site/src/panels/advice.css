@@ -13,6 +13,12 @@
 }
 
 .silent { opacity: 0 }
+.advice.warning { background: #8d2a1a; color: #fffaf0 }
+
+/* In a small picture the warning shrinks, since a second line would hide the grain that it's about. */
+@media (width >= 40rem) {
+  .warning { font-size: min(0.95rem, 2.25cqi) }
+}
 
 /* On a phone it goes below the picture, and keeps its room so that the controls don't jump. */
 @media (width < 40rem) {

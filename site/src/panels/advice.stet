@@ -1,5 +1,6 @@
 // A line under the picture that says what the last burst did, and what to do next.
 import ../harbor
+import ../rules/forecast { Forecast }
 import ../rules/voyage { Voyage }
 
 fn can_load_high_side(voyage: Voyage) -> Bool {
@@ -12,7 +13,7 @@ fn can_load_high_side(voyage: Voyage) -> Bool {
   false
 }
 
-fn next_step(voyage: Voyage) -> Text {
+fn next_step(voyage: Voyage, forecast: Forecast?) -> Text {
   shortfall = voyage.job.goals.order - voyage.cargo.aboard()
   (low, high) = if voyage.pose.lean < 0.0 { ("left", "right") } else { ("right", "left") }
   if shortfall > voyage.cargo.ashore {
@@ -27,22 +28,31 @@ fn next_step(voyage: Voyage) -> Text {
     "Her mark is under. Level her, or shovel some out."
   } else if shortfall > 0 {
     "{shortfall.with_commas()} to go."
-  } else {
+  } else if forecast == :arrives {
     "She's fit to sail."
+  } else {
+    "The harbor master will pass her, but the swell would roll her over."
   }
 }
 
-fn advice(voyage: Voyage) -> Text {
+fn advice(voyage: Voyage, forecast: Forecast?) -> Text {
   if not voyage.is_between_bursts() { return "" }
   burst = voyage.bursts.last()
     else return "She needs {voyage.job.goals.order.with_commas()} measures. Drag in the sky to aim, then pour."
 
   outcome = "{burst.stowed} in, {burst.spilled} spilled."
-  "{outcome} {if voyage.phase == :moored { next_step(voyage) } else { "She's settling…" }}"
+  "{outcome} {if voyage.phase == :moored { next_step(voyage, forecast) } else { "She's settling…" }}"
 }
 
 pub view Advice() {
-  live text = advice(harbor.voyage)
+  live text = advice(harbor.voyage, harbor.forecast)
 
-  <p class="advice" class.silent={@text.is_empty()} role="status">{@text}</p>
+  <p
+    class="advice"
+    class.silent={@text.is_empty()}
+    class.warning={harbor.forecast == :capsizes}
+    role="status"
+  >
+    {@text}
+  </p>
 }

@@ -1,5 +1,5 @@
 import test_tabs { BrowserTab, css, wait }
-import ../playing { load_heron, loose_load, open_game, pour }
+import ../playing { load_heron, loose_load, open_game, pour, tight_load }
 import ../rules/berth { Berth }
 import ../rules/fleet
 import ../rules/pile { Pile }
@@ -58,7 +58,7 @@ test "in any game, the advice for a lean can be followed" (number: u8, holds: [u
     pour_into(edit voyage, hold % voyage.cargo.piles.size, Aim { angle: 35, tenths: 40 })
     run_out(edit voyage)
     if voyage.phase == :lost { break }
-    text = advice(voyage)
+    text = advice(voyage, forecast.of(voyage))
     low = if voyage.pose.lean < 0.0 { -1.0 } else { 1.0 }
     can_load = voyage.can_pour() and piles_to(voyage, -low).any(pile => not pile.is_full())
     can_lighten = piles_to(voyage, low).any(pile => pile.measures() > 0)
@@ -87,6 +87,83 @@ test "a ship that would capsize is warned of, and still sails with no question" 
   expect tab.count(css(".earned")) == 0
 }
 
+fn sail(tab: BrowserTab) {
+  tab.click("Declare her ready")
+  wait(25s)
+}
+
+test "a Heron with her narrow holds full is fit to sail, and arrives" {
+  tab = open_game()
+  load_heron(tab, tight_load)
+  expect loads(tab) == ["430", "0", "430"] and said(tab) == "140 in, 0 spilled. She's fit to sail."
+  expect is_highlighted(tab) and not looks_alarming(tab)
+  sail(tab)
+  expect results(tab) == ["The cargo held", "860 aboard", "4 shifted", "5 bursts, 0 spilled"]
+  expect tab.count(css(".earned")) == 3
+}
+
+test "the advice doesn't give away that the cargo will shift" {
+  tab = open_game()
+  load_heron(tab, tight_load)
+  pour(tab, 30, 38, 6)
+  expect loads(tab) == ["430", "60", "430"] and said(tab) == "60 in, 0 spilled. She's fit to sail."
+  expect is_highlighted(tab) and not looks_alarming(tab)
+  sail(tab)
+  expect results(tab) == ["The cargo shifted", "920 aboard", "63 shifted", "6 bursts, 0 spilled"]
+  expect tab.count(css(".earned")) == 2
+}
+
+test "the warning follows each shovelful, once she lies still" {
+  tab = open_game()
+  load_heron(tab, [
+    (30, 14, 14), (30, 66, 21), (30, 15, 15), (30, 64, 19), (30, 17, 14), (30, 38, 10),
+  ])
+  for left in ["100", "75", "50"] {
+    expect loads(tab) == ["430", left, "400"] and said(tab) == "100 in, 0 spilled. {warning}"
+    expect looks_alarming(tab) and not is_highlighted(tab)
+    tab.click("Shovel out hold 2")
+    expect said(tab) == "100 in, 0 spilled. She's settling…"
+    expect not looks_alarming(tab) and not is_highlighted(tab)
+    wait(10s)
+  }
+
+  expect said(tab) == "100 in, 0 spilled. She's fit to sail."
+  expect is_highlighted(tab) and not looks_alarming(tab)
+  sail(tab)
+  expect results(tab) == ["The cargo shifted", "855 aboard", "50 shifted", "6 bursts, 75 spilled"]
+  expect tab.count(css(".earned")) == 2
+}
+
+test "a ship that would be refused hears about her lean, and not the swell" {
+  tab = open_game()
+  load_heron(tab, tight_load)
+  pour(tab, 30, 38, 8)
+  expect tab.texts(css(".fault dd")) == ["2.2° right"]
+  expect said(tab) == "80 in, 0 spilled. She leans right, and needs weight on the left."
+  expect not looks_alarming(tab) and not is_highlighted(tab)
+  tab.click("Declare her ready")
+  expect tab.texts(css(".refusal")) == ["Departure refused: she leans past the limit."]
+}
+
+test "a ship that's short of her order isn't warned, though she would capsize" {
+  tab = open_game()
+  load_heron(tab, [(30, 14, 14), (30, 66, 21), (40, 20, 11), (40, 42, 24), (40, 17, 7)])
+  expect said(tab) == "70 in, 0 spilled. 50 to go."
+  expect not looks_alarming(tab) and not is_highlighted(tab)
+  tab.click("Declare her ready")
+  tab.click("Sail anyway")
+  wait(25s)
+  expect tab.is_visible("She capsized") and tab.is_visible("5 bursts, 770 spilled")
+}
+
+test "a warning doesn't carry over to a fresh start" {
+  tab = open_game()
+  load_heron(tab, loose_load)
+  tab.click("Start over")
+  tab.click("Give up")
+  expect said(tab).starts_with("She needs 820") and not looks_alarming(tab)
+}
+
 fn pour_from(edit berth: Berth, aim: Aim) {
   berth.set_aim(aim)
   berth.pour()
@@ -99,11 +176,11 @@ fn wait_for(edit berth: Berth) {
 
 // The player may fiddle with the spout, and let time pass, before declaring her ready.
 fn expect_true_advice(take berth: Berth, idle_aim: Aim) {
-  text = advice(berth.voyage)
+  text = advice(berth.voyage, berth.forecast)
   has_order = berth.voyage.cargo.aboard() >= berth.voyage.job.goals.order
   berth.set_aim(idle_aim)
   berth.advance()
-  expect advice(berth.voyage) == text
+  expect advice(berth.voyage, berth.forecast) == text
 
   berth.declare_ready()
   if has_order { wait_for(edit berth) }

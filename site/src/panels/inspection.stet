@@ -32,7 +32,7 @@ pub view Inspection() {
     </div>
     <button
       id="declare"
-      class.primary={harbor.is_ready_to_sail}
+      class.primary={harbor.forecast == :arrives}
       aria-disabled={harbor.phase != :moored}
       on.click={harbor.declare_ready()}
     >

@@ -1,9 +1,14 @@
-// The voyage in hand, and the harbor master's last word on it.
+// The voyage in hand, its forecast, and the harbor master's last word on it.
+import ./forecast { Forecast }
 import ./job { Job }
 import ./spout { Aim }
 import ./voyage { Voyage }
 
-pub type Berth { pub readonly voyage: Voyage, pub readonly is_refused: Bool = false }
+pub type Berth {
+  pub readonly voyage: Voyage,
+  pub readonly forecast: Forecast?,
+  pub readonly is_refused: Bool = false,
+}
   // A refusal is only ever of a ship that's lying at the quay with a fault.
   claim if @is_refused { @voyage.phase == :moored and not @voyage.faults().is_empty() }
   // It comes only when she's declared ready, and stands until she's next loaded or lightened.
@@ -16,22 +21,61 @@ pub type Berth { pub readonly voyage: Voyage, pub readonly is_refused: Bool = fa
     }
   }
 
-pub fn Berth.new(job: Job) -> Berth {
-  claim not result.is_refused
+  // There's a forecast just while she could sail with her order.
+  claim (@forecast is not none)
+    == (@voyage.phase == :moored
+      and @voyage.faults().is_empty()
+      and @voyage.cargo.aboard() >= @voyage.job.goals.order)
+  // It's made afresh each time that she comes to rest, and kept only while nothing aboard moves.
+  claim every method {
+    if old @voyage.phase == :moored and @voyage.phase == :moored {
+      @forecast == old @forecast
+        and identical(@voyage.cargo, old @voyage.cargo)
+        and identical(@voyage.pose, old @voyage.pose)
+    } else {
+      @forecast == forecast.of(@voyage)
+    }
+  }
 
-  Berth { voyage: Voyage(job) }
+pub fn Berth.new(job: Job) -> Berth {
+  claim not result.is_refused and result.forecast == forecast.of(result.voyage)
+
+  voyage = Voyage(job)
+  Berth { voyage, forecast: forecast.of(voyage) }
 }
 
-pub fn Berth.set_aim(edit self, aim: Aim) { @voyage.set_aim(aim) }
-pub fn Berth.advance(edit self) { @voyage.advance() }
+pub fn Berth.set_aim(edit self, aim: Aim) {
+  claim forecast.of never called
+
+  @voyage.set_aim(aim)
+}
+
+pub fn Berth.advance(edit self) {
+  // The trial crossing is only sailed on the tick that she comes to rest.
+  claim forecast.of never called or (old @voyage.phase == :settling and @voyage.phase == :moored)
+
+  was_settling = @voyage.phase == :settling
+  @voyage.advance()
+  if was_settling and @voyage.phase == :moored { @forecast = forecast.of(@voyage) }
+}
 
 pub fn Berth.pour(edit self) {
-  if @voyage.can_pour() { @is_refused = false }
+  claim forecast.of never called
+
+  if @voyage.can_pour() {
+    @is_refused = false
+    @forecast = none
+  }
+
   @voyage.pour()
 }
 
 pub fn Berth.shovel_out(edit self, hold: Size) {
-  if @voyage.can_shovel(hold) { @is_refused = false }
+  if @voyage.can_shovel(hold) {
+    @is_refused = false
+    @forecast = none
+  }
+
   @voyage.shovel_out(hold)
 }
 
@@ -44,4 +88,5 @@ pub fn Berth.declare_ready(edit self) {
   }
 
   if @voyage.phase == :moored { @is_refused = not @voyage.depart() }
+  if @voyage.has_sailed() { @forecast = none }
 }
