@@ -38,6 +38,9 @@ pub fn load_heron(tab: BrowserTab, bursts: [(Int, Int, Int)]) {
 // These leave 330, 300 and 210 in the Heron's holds. She passes her survey, and capsizes.
 pub const loose_load = [(30, 14, 14), (30, 66, 21), (40, 20, 11), (40, 42, 30), (40, 17, 8)]
 
+// These leave her 50 short of her order, and she capsizes too.
+pub const short_load = [(30, 14, 14), (30, 66, 21), (40, 20, 11), (40, 42, 24), (40, 17, 7)]
+
 // These leave 430 in each of her narrow holds, and earn three stars.
 pub const tight_load = [(30, 14, 14), (30, 66, 21), (30, 15, 15), (30, 64, 22), (30, 17, 14)]
 

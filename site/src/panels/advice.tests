@@ -1,5 +1,5 @@
 import test_tabs { BrowserTab, css, wait }
-import ../playing { load_heron, loose_load, open_game, pour, tight_load }
+import ../playing { load_heron, loose_load, open_game, pour, short_load, tight_load }
 import ../rules/berth { Berth }
 import ../rules/fleet
 import ../rules/pile { Pile }
@@ -147,7 +147,7 @@ test "a ship that would be refused hears about her lean, and not the swell" {
 
 test "a ship that's short of her order isn't warned, though she would capsize" {
   tab = open_game()
-  load_heron(tab, [(30, 14, 14), (30, 66, 21), (40, 20, 11), (40, 42, 24), (40, 17, 7)])
+  load_heron(tab, short_load)
   expect said(tab) == "70 in, 0 spilled. 50 to go."
   expect not looks_alarming(tab) and not is_highlighted(tab)
   tab.click("Declare her ready")

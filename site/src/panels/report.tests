@@ -1,5 +1,5 @@
 import test_tabs { css, wait }
-import ../playing { load_marigold, open_game, pour, tally }
+import ../playing { load_heron, load_marigold, loose_load, open_game, pour, short_load, tally }
 
 with test_tabs
 
@@ -84,4 +84,26 @@ test "a ship that capsizes with her order aboard earns nothing, and spills it al
   wait(25s)
   expect tab.is_visible("She capsized") and tab.count(css(".earned")) == 0
   expect tally(tab) == ["0", "1,260", "740"] and tab.is_visible("★ 0/18")
+}
+
+const lesson = "The swell rolled her over. Grain runs furthest in a wide, slack hold, so fill the narrow ones first."
+
+test "the Heron's briefing and her capsize both blame the wide hold" {
+  tab = open_game()
+  load_heron(tab, loose_load)
+  tab.click("Declare her ready")
+  wait(25s)
+  expect tab.texts(css(".report p")) == [lesson]
+  expect tab.is_visible(
+    "Narrow and top-heavy, so a long burst swings her hatches away. Loose grain in her wide hold can roll her over in the swell."
+  )
+}
+
+test "a ship that sails short and capsizes gets the same lesson" {
+  tab = open_game()
+  load_heron(tab, short_load)
+  tab.click("Declare her ready")
+  tab.click("Sail anyway")
+  wait(25s)
+  expect tab.texts(css(".report p")) == [lesson]
 }
