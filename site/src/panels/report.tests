@@ -1,5 +1,9 @@
 import test_tabs { css, wait }
 import ../playing { load_heron, load_marigold, loose_load, open_game, pour, short_load, tally }
+import ../rules/samples { pour_into, run_out }
+import ../rules/spout { Aim }
+import ../rules/survey
+import ../rules/voyage { Voyage }
 
 with test_tabs
 
@@ -106,4 +110,60 @@ test "a ship that sails short and capsizes gets the same lesson" {
   tab.click("Sail anyway")
   wait(25s)
   expect tab.texts(css(".report p")) == [lesson]
+}
+
+// What a text could blame a capsize on, and the words that it would use.
+table Cause | words: Str {
+  weight    | "lighter"
+  draft     | "her mark"
+  wide_hold | "wide"
+}
+
+// She earns three stars with 860 measures, and isn't down to her mark while it's 25 cm clear.
+fn is_true_of(cause: Cause, heron: Voyage) -> Bool {
+  wide_pile = heron.cargo.piles[1]
+  match cause {
+    :weight => heron.cargo.aboard() > 860
+    :draft => survey.mark_height(heron.job.ship, heron.pose) < 0.25
+    :wide_hold => wide_pile.measures() > 0 and not wide_pile.is_full()
+  }
+}
+
+type NarrowTenths = Int where 5 <= it <= 15
+type WideTenths = Int where 0 <= it <= 40
+
+test "whatever load capsizes the Heron, it has the fault that she's said to have" (
+  narrow: NarrowTenths,
+  wide: WideTenths,
+) {
+  set_time_limit(240s)
+  var voyage = Voyage(fleet.jobs[4])
+  for (hold, tenths) in [
+    (0, narrow),
+    (2, narrow),
+    (2, narrow),
+    (0, narrow),
+    (0, narrow),
+    (2, narrow),
+    (1, wide),
+  ] {
+    if tenths > 0 { pour_into(edit voyage, hold, Aim { angle: 35, tenths }) }
+    run_out(edit voyage)
+  }
+
+  // She's trimmed until the harbor master will pass her.
+  for _ in 0..10 {
+    if voyage.faults().is_empty() { break }
+    voyage.shovel_out(if voyage.pose.lean < 0.0 { 0 } else { 2 })
+    run_out(edit voyage)
+  }
+
+  at_quay = copy voyage
+  _ = voyage.depart()
+  run_out(edit voyage)
+  if score.verdict(voyage) != :capsized { return }
+  for text in [story(:capsized), voyage.job.briefing] {
+    blamed = Cause.all.filter(cause => text.contains(cause.words))
+    expect not blamed.is_empty() and blamed.all(cause => is_true_of(cause, at_quay))
+  }
 }
