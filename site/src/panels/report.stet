@@ -20,7 +20,7 @@ fn story(verdict: Verdict) -> Text {
     :held => "{@roll}, and came through safely."
     :shifted => "{@roll}, and the loose grain ran. Full holds and level piles move least."
     :short => "{@roll} and came through, but without the full order."
-    :capsized => "The swell rolled her over. A lighter, lower load would have steadied her."
+    :capsized => "The swell rolled her over. Grain runs furthest in a wide, slack hold, so fill the narrow ones first."
     :swamped => "The harbor poured in at an open hatch. Load both sides in turn."
   }
 }

@@ -82,7 +82,7 @@ const kittiwake = Job {
 
 const heron = Job {
   name: "Heron",
-  briefing: "Narrow and top-heavy, so a long burst swings her hatches away. Load her down to her mark, and the swell may roll her over.",
+  briefing: "Narrow and top-heavy, so a long burst swings her hatches away. Loose grain in her wide hold can roll her over in the swell.",
   weather: :dawn,
   ship: Ship {
     beam: 13.6,

@@ -144,7 +144,7 @@ test "a top-heavy ship can pass its survey, and still capsize" {
   expect voyage.phase == :lost and account(voyage) == (1150, 0, 1350)
 }
 
-test "the Heron can be rolled over within her mark, as her briefing warns" {
+test "the Heron can be rolled over by grain in her wide hold, as her briefing warns" {
   expect sailed([432, 500, 432], job: fleet.jobs[4]).phase == :lost
 }
 
