@@ -1,6 +1,7 @@
 // Measures the page in a real browser.
 import test_tabs { BoundingBox, BrowserTab, css, wait }
-import ./playing { aim, load_heron, load_marigold, loose_load, open_game }
+import ./playing { aim, load_heron, load_marigold, loose_load, open_game, tight_load }
+import ./rules/score { Verdict }
 
 with test_tabs
 
@@ -9,11 +10,23 @@ fn is_inside(inner: BoundingBox, outer: BoundingBox) -> Bool {
     and outer.y <= inner.y <= outer.y + outer.height - inner.height
 }
 
-fn expect_neat_dials(tab: BrowserTab) {
+// On a phone the sliders are one above another.
+fn expect_neat_dials(tab: BrowserTab, is_phone: Bool = false) {
   // A line of a reading is about 26 pixels high.
   expect tab.bounding_boxes(css(".reading")).map(box => box.height < 35.0) == [true, true, true]
   sliders = tab.bounding_boxes(css(".dial input"))
-  expect sliders.all(slider => slider.y == sliders[0].y)
+  expect sliders.all(slider => if is_phone {
+    slider.x == sliders[0].x
+  } else {
+    slider.y == sliders[0].y
+  })
+
+  others = sliders + tab.bounding_boxes(css(".dial span, #pour"))
+  for reading in tab.bounding_boxes(css(".reading")) {
+    expect not others.any(other => other.overlaps(reading))
+  }
+
+  expect not tab.overflows_horizontally(css(".controls"))
 }
 
 // The stage cuts off whatever sticks out of it.
@@ -54,5 +67,43 @@ test "in a short window, the result shows whole" {
     expect_whole_result(tab)
     screen = BoundingBox { x: 0.0, y: 0.0, width: 1280.0, height: 560.0 }
     expect is_inside(tab.bounding_box(css(".report")), screen)
+  }
+}
+
+// The layout changes at widths of 640 and 928, and the picture shrinks with the height.
+const widths = [320, 639, 640, 927, 928, 1280, 1920]
+const heights = [375, 560, 640, 1080]
+
+test "in any window, the widest readings fit their dials" {
+  tab = open_game()
+  aim(tab, 75, 100, 60)
+  for width in widths {
+    for height in heights {
+      tab.resize(width, height)
+      expect_neat_dials(tab, is_phone: width < 640)
+    }
+  }
+}
+
+test "in any window, every result shows whole" {
+  set_time_limit(180s)
+  verdict = Verdict.all[each(0..Verdict.all.size)]
+  tab = open_finished_game()
+  match verdict {
+    :held => load_marigold(tab)
+    :shifted => load_heron(tab, tight_load + [(30, 38, 6)])
+    :short => load_heron(tab, [])
+    :capsized => load_heron(tab, loose_load)
+    :swamped => load_heron(tab, [(30, 68, 20), (30, 64, 23), (30, 48, 60)])
+  }
+
+  if verdict != :swamped { tab.click("Declare her ready") }
+  if verdict == :short { tab.click("Sail anyway") }
+  wait(25s)
+  for width in widths {
+    for height in heights {
+      tab.resize(width, height)
+      expect_whole_result(tab)
+    }
   }
 }
