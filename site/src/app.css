@@ -16,7 +16,7 @@ h1 { margin: 0 auto 0 0; color: #fbeecb; font-size: 1.55rem }
 .dock, aside { display: grid; grid-template-columns: minmax(0, 1fr); gap: 0.6rem }
 .dock { align-content: start }
 aside { grid-template-rows: 1fr auto auto }
-.stage { container-type: inline-size; position: relative; overflow: hidden; border-radius: 0.75rem }
+.stage { container-type: inline-size; position: relative; display: grid; overflow: hidden; border-radius: 0.75rem }
 
 @media (width < 58rem) {
   main { grid-template-columns: minmax(0, 1fr); padding-inline: 0.5rem }

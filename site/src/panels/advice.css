@@ -27,6 +27,7 @@
     align-content: center;
     width: auto;
     min-height: 3rem;
+    margin: 0;
     border-radius: 0;
     background: var(--panel);
     font-size: 0.85rem;

@@ -1,7 +1,9 @@
+/* It shares the picture's cell, so that the stage grows for it rather than cutting it off. */
 .report {
-  position: absolute;
-  inset: 1rem auto auto 1rem;
+  grid-area: 1 / 1;
+  place-self: start;
   width: 16.5rem;
+  margin: 1rem;
   padding: 1rem;
   border-radius: 0.5rem;
   background: #fffaf0;
@@ -26,6 +28,10 @@ li { display: flex; gap: 0.5rem; align-items: center; margin: 0 }
 
 @keyframes pop { from { scale: 0 } 60% { scale: 1.5 } }
 
+@container (width < 42rem) {
+  .report { margin: 0.4rem; padding-block: 0.7rem }
+}
+
 @media (width < 40rem) {
-  .report { position: static; width: auto; border-radius: 0 }
+  .report { grid-row: 2; place-self: stretch; width: auto; margin: 0; padding: 1rem; border-radius: 0 }
 }
