@@ -66,6 +66,50 @@ pub fn Pile.remove(edit self) -> Bool {
   true
 }
 
+// Whether no column stands more than a measure above another that has room to rise.
+pub fn Pile.is_level(self) -> Bool {
+  claim result == every low in @columns {
+    low.level == low.capacity or every high in @columns { high.level <= low.level + 1 }
+  }
+
+  @columns.all(
+    low => low.level == low.capacity or @columns.all(high => high.level <= low.level + 1)
+  )
+}
+
+// Lays the grain again, a layer at a time. The odd measures go in the middle, so as not to lean
+// her.
+pub fn Pile.trim(edit self) {
+  claim @is_level() and @count() == old @count()
+  claim if old @is_level() { identical(self, old self) }
+  claim @columns.size == old @columns.size
+  claim every i, column in @columns { column.capacity == (old @columns)[i].capacity }
+
+  if @is_level() { return }
+  measures = @measures()
+  self = @emptied()
+  for _ in 0..measures {
+    lowest = @lowest_with_room() else panic("the grain doesn't fit the hold that it came from")
+    @columns[lowest].level += 1
+  }
+}
+
+// Of those that are equally low, this is the nearest to the middle.
+fn Pile.lowest_with_room(self) -> Int? {
+  var lowest: Int? = none
+  for i, column in @columns {
+    if column.level == column.capacity { continue }
+    if lowest is some(best) {
+      if @columns[best].level < column.level { continue }
+      if @columns[best].level == column.level and best + i >= @columns.size - 1 { continue }
+    }
+
+    lowest = i
+  }
+
+  lowest
+}
+
 // Lets a measure slip down each slope that's steeper than `repose`, once the ship's lean is added
 // to it. Both angles are in degrees. Returns whether anything moved.
 pub fn Pile.slide(edit self, lean: F64, repose: F64) -> Bool {

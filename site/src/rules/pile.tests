@@ -72,3 +72,48 @@ test "the shovel takes from the top of a heap" {
   for _ in 0..2 { expect pile.remove() }
   expect pile.columns.map(column => column.level) == [1, 1, 1]
 }
+
+fn trimmed(take pile: Pile) -> List<Int> {
+  pile.trim()
+  levels(pile)
+}
+
+test "trimming levels a heap, and leaves the odd measures in the middle" {
+  expect trimmed(pile_of([20, 0, 0, 0, 0])) == [4, 4, 4, 4, 4]
+  expect trimmed(pile_of([21, 0, 0, 0, 0])) == [4, 4, 5, 4, 4]
+  expect trimmed(pile_of([0, 0, 0, 3, 20])) == [4, 5, 5, 5, 4]
+  expect trimmed(pile_of([0, 0, 2, 0])) == [0, 1, 1, 0]
+}
+
+test "grain that's level to within a measure is left as it lies" {
+  expect pile_of([5, 5, 4, 4]).is_level() and trimmed(pile_of([5, 5, 4, 4])) == [5, 5, 4, 4]
+
+  // Each step is of one measure, but they add up to a slope.
+  expect not pile_of([6, 5, 4]).is_level()
+}
+
+test "once the deck stops the grain rising, the rest is leveled in the hatch" {
+  var pile = Pile([5, 9, 9, 5])
+  for column in List.filled(9, 1) + List.filled(9, 2) + List.filled(5, 3) + [0] {
+    expect pile.add(column)
+  }
+
+  expect not pile.is_level() and trimmed(pile) == [5, 7, 7, 5]
+}
+
+type Columns = List<(u8, u8)> where it.size <= 24
+
+test "any pile is trimmed as if it were water" (drawn: Columns) {
+  pile = Pile { columns: drawn.map(((a, b)) => Column { level: min(a, b), capacity: max(a, b) }) }
+  var depth = 0
+  while depth < 255
+      and pile.columns.sum(column => min(column.capacity, depth + 1)) <= pile.measures() {
+    depth += 1
+  }
+
+  after = trimmed(pile)
+  expect after.sum() == pile.measures()
+  for i, column in pile.columns {
+    expect min(column.capacity, depth) <= after[i] <= min(column.capacity, depth + 1)
+  }
+}
