@@ -6,6 +6,7 @@ import ../rules/spout { Aim }
 live target = match harbor.arc?.landing {
   some(:in_hold(hold, _)) if harbor.cargo.piles[hold].is_full() => "Hold {hold + 1} is full"
   some(:in_hold(hold, _)) => "Aimed at hold {hold + 1}"
+  some(:on_shut_hatch(hold)) => "Aimed at hold {hold + 1}, which is strapped"
   some(:on_ship) => "Misses the hatches"
   some(:in_water) => "Aimed at the water"
   none => "The spout is locked"

@@ -55,12 +55,12 @@ pub fn Cargo.aboard(self) -> Int {
   @piles.sum(pile => pile.measures())
 }
 
-// A measure from the shore lands in a hold. If that's full, it overflows and is spilled.
+// A measure from the shore lands in a hold. If that's full or strapped, it's spilled.
 pub fn Cargo.stow(edit self, hold: Size, column: Size) {
   require @ashore > 0
   claim @supply == old @supply and @ashore == old @ashore - 1
-  claim @spilled == old @spilled + (if old @piles[hold].is_full() { 1 } else { 0 })
-  claim @differs_by(old self, hold, if old @piles[hold].is_full() { 0 } else { 1 })
+  claim @spilled == old @spilled + (if old @piles[hold].takes_grain() { 0 } else { 1 })
+  claim @differs_by(old self, hold, if old @piles[hold].takes_grain() { 1 } else { 0 })
 
   @ashore -= 1
   if not @piles[hold].add(column) { @spilled += 1 }
@@ -76,11 +76,11 @@ pub fn Cargo.spill(edit self) {
   @spilled += 1
 }
 
-// A measure is shoveled out of a hold and over the side. Returns false if the hold is empty.
+// A measure is shoveled out of a hold and over the side. Returns false if it's empty or strapped.
 pub fn Cargo.shovel_out(edit self, hold: Size) -> Bool {
   claim @supply == old @supply and @ashore == old @ashore
   claim @spilled == old @spilled + (if result { 1 } else { 0 })
-  claim result == (old @piles[hold].count() > 0)
+  claim result == (old @piles[hold].count() > 0 and not old @piles[hold].is_strapped)
   claim @differs_by(old self, hold, if result { -1 } else { 0 })
 
   if not @piles[hold].remove() { return false }

@@ -7,7 +7,11 @@ import ./vector { Vector, at }
 // `hold` is set once the grain has dropped through a hatch.
 pub data Grain { position: Vector, velocity: Vector, hold: Size? = none }
 
-pub type Landing = in_hold(hold: Size, column: Size) | on_ship | in_water
+pub type Landing =
+  | in_hold(hold: Size, column: Size)
+  | on_shut_hatch(hold: Size)
+  | on_ship
+  | in_water
 
 // Moves on by a tick, and says where the grain landed if it has. The wind is an acceleration.
 pub fn Grain.fly(edit self, wind: F64, ship: Ship, pose: Pose, cargo: Cargo) -> Landing? {
@@ -20,7 +24,9 @@ pub fn Grain.fly(edit self, wind: F64, ship: Ship, pose: Pose, cargo: Cargo) -> 
   spot = pose.to_ship(@position)
   if is_solid(ship, spot) { return :on_ship }
   if ship.depth < spot.y <= ship.hatch_top() {
-    @hold = ship.holds.find_where(hold => hold.is_under_hatch(spot.x))
+    below = try ship.holds.find_where(hold => hold.is_under_hatch(spot.x))
+    if cargo.piles[below].is_strapped { return :on_shut_hatch(below) }
+    @hold = below
   }
 
   none

@@ -7,10 +7,16 @@ pub const measure_height = 0.05
 pub data Column { level: Int = 0, capacity: Int } where 0 <= level <= capacity
 
 // The columns run from the quay's side of the hold to the sea's.
-pub type Pile { pub readonly columns: List<Column> }
+pub type Pile { pub readonly columns: List<Column>, pub readonly is_strapped: Bool = false }
+  // Under straps no measure moves, and none comes or goes.
+  claim every pub method {
+    if old @is_strapped { identical(@columns, old @columns) }
+  }
+  claim every method except [strap, cut_straps] { @is_strapped == old @is_strapped }
+  claim if @is_strapped { @is_level() }
 
 pub fn Pile.new(capacities: [Size]) -> Pile {
-  claim result.count() == 0
+  claim result.count() == 0 and not result.is_strapped
 
   Pile { columns: capacities.map(capacity => Column { capacity }) }
 }
@@ -36,13 +42,15 @@ pub fn Pile.measures(self) -> Int {
 
 pub fn Pile.capacity(self) -> Int { @columns.sum(column => column.capacity) }
 pub fn Pile.is_full(self) -> Bool { @columns.all(column => column.level == column.capacity) }
+pub fn Pile.takes_grain(self) -> Bool { not @is_strapped and not @is_full() }
 
 // Adds a measure to the nearest column that has room, so that a hold can be filled right into its
-// corners. Returns false if there's no room anywhere.
+// corners. Returns false if there's no room anywhere, or it's strapped.
 pub fn Pile.add(edit self, near: Size) -> Bool {
-  claim result == not old @is_full()
+  claim result == old @takes_grain()
   claim @count() == old @count() + (if result { 1 } else { 0 })
 
+  if @is_strapped { return false }
   var nearest: Int? = none
   for i, column in @columns {
     if column.level == column.capacity { continue }
@@ -55,11 +63,12 @@ pub fn Pile.add(edit self, near: Size) -> Bool {
   true
 }
 
-// Takes a measure off the top of the pile. Returns false if it's empty.
+// Takes a measure off the top of the pile. Returns false if it's empty or strapped.
 pub fn Pile.remove(edit self) -> Bool {
-  claim result == (old @count() > 0)
+  claim result == (old @count() > 0 and not @is_strapped)
   claim @count() == old @count() - (if result { 1 } else { 0 })
 
+  if @is_strapped { return false }
   top = @columns.map(column => column.level).max() else return false
   tallest = @columns.find_where(column => column.level == top and top > 0) else return false
   @columns[tallest].level -= 1
@@ -110,6 +119,19 @@ fn Pile.lowest_with_room(self) -> Int? {
   lowest
 }
 
+pub fn Pile.strap(edit self) {
+  claim @is_strapped and @count() == old @count()
+
+  @trim()
+  @is_strapped = true
+}
+
+pub fn Pile.cut_straps(edit self) {
+  claim not @is_strapped and identical(@columns, old @columns)
+
+  @is_strapped = false
+}
+
 // Lets a measure slip down each slope that's steeper than `repose`, once the ship's lean is added
 // to it. Both angles are in degrees. Returns whether anything moved.
 pub fn Pile.slide(edit self, lean: F64, repose: F64) -> Bool {
@@ -121,6 +143,7 @@ pub fn Pile.slide(edit self, lean: F64, repose: F64) -> Bool {
   claim result == not old @is_at_rest(lean, repose)
   claim result or identical(self, old self)
 
+  if @is_strapped { return false }
   seaward_limit = steepest_step(repose - lean)
   quayward_limit = steepest_step(repose + lean)
   var has_moved = false
@@ -136,8 +159,10 @@ pub fn Pile.slide(edit self, lean: F64, repose: F64) -> Bool {
 }
 
 pub fn Pile.is_at_rest(self, lean: F64, repose: F64) -> Bool {
-  claim result == every step in 1..@columns.size { @can_stand(step, lean, repose) }
+  claim result
+    == (@is_strapped or every step in 1..@columns.size { @can_stand(step, lean, repose) })
 
+  if @is_strapped { return true }
   for step in 1..@columns.size {
     if not @can_stand(step, lean, repose) { return false }
   }
@@ -157,6 +182,7 @@ fn can_slip(source: Column, target: Column, limit: F64) -> Bool {
 }
 
 fn Pile.slip(edit self, from: Int, to: Int, limit: F64) -> Bool {
+  proved require not @is_strapped
   claim @count() == old @count()
 
   if not can_slip(@columns[from], @columns[to], limit) { return false }

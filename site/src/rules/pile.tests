@@ -117,3 +117,12 @@ test "any pile is trimmed as if it were water" (drawn: Columns) {
     expect min(column.capacity, depth) <= after[i] <= min(column.capacity, depth + 1)
   }
 }
+
+test "a strapped pile is level, and nothing changes it until its straps are cut" (lean: i8) {
+  var pile = pile_of([40, 0, 20])
+  pile.strap()
+  expect not pile.add(0) and not pile.remove() and not pile.slide(F64(lean), 6.0)
+  expect levels(pile) == [20, 20, 20] and pile.is_at_rest(F64(lean), 6.0)
+  pile.cut_straps()
+  expect pile == pile_of([20, 20, 20])
+}

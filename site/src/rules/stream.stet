@@ -63,8 +63,8 @@ fn land(grain: Grain, landing: Landing, edit cargo: Cargo, edit spray: Spray) {
   // A measure is only ever stowed in the hold that it landed in.
   claim match landing {
     :in_hold(hold, _) =>
-      cargo.differs_by(old cargo, hold, if (old cargo).piles[hold].is_full() { 0 } else { 1 })
-    :on_ship | :in_water => identical(cargo.piles, old cargo.piles)
+      cargo.differs_by(old cargo, hold, if (old cargo).piles[hold].takes_grain() { 1 } else { 0 })
+    :on_shut_hatch(_) | :on_ship | :in_water => identical(cargo.piles, old cargo.piles)
   }
 
   match landing {
@@ -72,7 +72,7 @@ fn land(grain: Grain, landing: Landing, edit cargo: Cargo, edit spray: Spray) {
       if cargo.piles[hold].is_full() { spray.bounce(grain.position, cargo.spilled) }
       cargo.stow(hold, column)
     }
-    :on_ship => {
+    :on_shut_hatch(_) | :on_ship => {
       spray.bounce(grain.position, cargo.spilled, drift: grain.velocity.x * 0.15)
       cargo.spill()
     }

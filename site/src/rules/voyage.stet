@@ -129,7 +129,7 @@ pub fn Voyage.is_moving(self) -> Bool { @phase is :pouring | :settling | :at_sea
 pub fn Voyage.can_pour(self) -> Bool { @is_between_bursts() and @cargo.ashore > 0 }
 
 pub fn Voyage.can_shovel(self, hold: Size) -> Bool {
-  @is_between_bursts() and @cargo.piles[hold].measures() > 0
+  @is_between_bursts() and @cargo.piles[hold].measures() > 0 and not @cargo.piles[hold].is_strapped
 }
 
 pub fn Voyage.finished_bursts(self) -> Size {
@@ -182,7 +182,8 @@ pub fn Voyage.shovel_out(edit self, hold: Size) {
   claim @aim == old @aim and @has_sailed() == old @has_sailed()
   claim @bursts == old @bursts
   claim if old @phase is :moored | :settling {
-    @cargo.differs_by(old @cargo, hold, -min(25, (old @cargo).piles[hold].count()))
+    pile = (old @cargo).piles[hold]
+    @cargo.differs_by(old @cargo, hold, if pile.is_strapped { 0 } else { -min(25, pile.count()) })
   }
 
   if not @can_shovel(hold) { return }
