@@ -1,5 +1,6 @@
 // The voyage in hand, its forecast, and the harbor master's last word on it.
 import ./forecast { Forecast }
+import ./gang { Work }
 import ./job { Job }
 import ./spout { Aim }
 import ./voyage { Voyage }
@@ -11,13 +12,16 @@ pub type Berth {
 }
   // A refusal is only ever of a ship that's lying at the quay with a fault.
   claim if @is_refused { @voyage.phase == :moored and not @voyage.faults().is_empty() }
-  // It comes only when she's declared ready, and stands until she's next loaded or lightened.
+  // It comes only when she's declared ready, and stands until she's next loaded, lightened or
+  // worked on.
   claim every method except [declare_ready] {
     @is_refused == (old @is_refused and @voyage.phase == :moored)
   }
   claim every method {
     if old @is_refused and not @is_refused {
-      @voyage.phase == :pouring or @voyage.cargo.spilled > old @voyage.cargo.spilled
+      @voyage.phase == :pouring
+        or @voyage.cargo.spilled > old @voyage.cargo.spilled
+        or @voyage.gang.chores.size > old @voyage.gang.chores.size
     }
   }
 
@@ -77,6 +81,15 @@ pub fn Berth.shovel_out(edit self, hold: Size) {
   }
 
   @voyage.shovel_out(hold)
+}
+
+pub fn Berth.work_on(edit self, hold: Size, work: Work) {
+  if @voyage.obstacle(work, hold) is none {
+    @is_refused = false
+    @forecast = none
+  }
+
+  @voyage.work_on(hold, work)
 }
 
 pub fn Berth.declare_ready(edit self) {

@@ -7,3 +7,10 @@ test "shoveling an empty hold leaves a refusal standing" {
   berth.shovel_out(0)
   expect berth.is_refused and berth.voyage.phase == :moored
 }
+
+test "work that can't be done leaves a refusal standing" (work: Work) {
+  var berth = Berth(fleet.jobs[2])
+  berth.declare_ready()
+  berth.work_on(0, work)
+  expect berth.is_refused and berth.voyage.phase == :moored
+}

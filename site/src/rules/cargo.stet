@@ -1,4 +1,5 @@
 // The account of where every measure of grain is.
+import ./gang { Work }
 import ./pile { Pile }
 
 // There's a pile for each hold. A measure that's in the air counts as ashore until it lands.
@@ -11,6 +12,8 @@ pub type Cargo {
   claim @ashore + @piles.sum(pile => pile.count()) + @spilled == @supply
   claim @ashore >= 0 and @spilled >= 0
   claim every method { @can_follow(old self) }
+  claim every method except [lose_all] { @has_held_fast(old self) }
+  claim every method except [lose_all, work_on] { @has_same_straps(old self) }
 
 // No grain goes back ashore, and none that's spilled is recovered.
 pub spec fn Cargo.can_follow(self, earlier: Cargo) -> Bool {
@@ -29,6 +32,18 @@ pub spec fn Cargo.has_same_loads(self, earlier: Cargo) -> Bool {
 pub spec fn Cargo.has_lost_nothing(self, earlier: Cargo) -> Bool {
   @piles.size == earlier.piles.size
     and every i in 0..@piles.size { @piles[i].count() >= earlier.piles[i].count() }
+}
+
+// In each hold that was strapped earlier, no measure has moved, and none has come or gone.
+pub spec fn Cargo.has_held_fast(self, earlier: Cargo) -> Bool {
+  @piles.size == earlier.piles.size and every i in 0..@piles.size {
+    if earlier.piles[i].is_strapped { identical(@piles[i].columns, earlier.piles[i].columns) }
+  }
+}
+
+pub spec fn Cargo.has_same_straps(self, earlier: Cargo) -> Bool {
+  @piles.size == earlier.piles.size
+    and every i in 0..@piles.size { @piles[i].is_strapped == earlier.piles[i].is_strapped }
 }
 
 // One hold has `change` more measures than it had earlier, and the others haven't been touched.
@@ -86,6 +101,20 @@ pub fn Cargo.shovel_out(edit self, hold: Size) -> Bool {
   if not @piles[hold].remove() { return false }
   @spilled += 1
   true
+}
+
+pub fn Cargo.work_on(edit self, hold: Size, work: Work) {
+  claim @ashore == old @ashore and @spilled == old @spilled and @differs_by(old self, hold, 0)
+  claim @piles[hold].is_level()
+    or (work == :cut_straps and identical(@piles[hold].columns, (old @piles)[hold].columns))
+  claim @piles[hold].is_strapped
+    == (work == :strap or (work == :trim and (old @piles)[hold].is_strapped))
+
+  match work {
+    :trim => @piles[hold].trim()
+    :strap => @piles[hold].strap()
+    :cut_straps => @piles[hold].cut_straps()
+  }
 }
 
 // The ship goes down, and all that's aboard is spilled.

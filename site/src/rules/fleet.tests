@@ -1,3 +1,4 @@
+import ./gang { Work }
 import ./samples { burst, run_out, solutions }
 import ./score
 import ./spout { Aim }
@@ -15,7 +16,7 @@ test "every ship can be loaded for three stars" {
   expect score.stars(voyage) == 3
 }
 
-type Move = pour(Aim) | shovel(u8) | depart
+type Move = pour(Aim) | shovel(u8) | work(u8, Work) | depart
 
 // `run_out` panics if the ship never comes to rest, which would leave the player stuck.
 test "whatever is done to a ship, it comes to rest" (number: u8, moves: [Move; 5]) {
@@ -25,6 +26,7 @@ test "whatever is done to a ship, it comes to rest" (number: u8, moves: [Move; 5
     match move {
       :pour(aim) => burst(edit voyage, aim)
       :shovel(hold) => voyage.shovel_out(hold % voyage.cargo.piles.size)
+      :work(hold, work) => voyage.work_on(hold % voyage.cargo.piles.size, work)
       :depart => _ = voyage.depart()
     }
 

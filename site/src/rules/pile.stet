@@ -1,7 +1,9 @@
 // The grain in one hold, kept as columns of whole measures.
 
+pub const columns_per_meter = 2
+
 // One measure takes up this much of the ship's cross-section, in meters.
-pub const column_width = 0.5
+pub const column_width = 1.0 / F64(columns_per_meter)
 pub const measure_height = 0.05
 
 pub data Column { level: Int = 0, capacity: Int } where 0 <= level <= capacity

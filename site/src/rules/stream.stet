@@ -30,6 +30,7 @@ pub fn Stream.advance(edit self, ship: Ship, pose: Pose, edit cargo: Cargo, edit
   claim cargo.ashore - @pending() == old cargo.ashore - old @pending()
   claim cargo.supply == old cargo.supply and @pending() <= old @pending()
   claim cargo.can_follow(old cargo) and cargo.has_lost_nothing(old cargo)
+  claim cargo.has_held_fast(old cargo) and cargo.has_same_straps(old cargo)
 
   @release()
   flying = replace(edit @airborne, [])

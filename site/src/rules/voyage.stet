@@ -2,7 +2,9 @@
 import ./cargo { Cargo }
 import ./crossing { Crossing }
 import ./flight { Arc, Grain }
+import ./gang { Chore, Gang, Obstacle, Work }
 import ./job { Job }
+import ./pile { Pile }
 import ./pose { Pose, ticks_per_second }
 import ./sea { Sea, calm }
 import ./ship { Ship, Weight }
@@ -37,6 +39,7 @@ pub type Voyage {
   pub readonly stream: Stream = Stream.idle(),
   pub readonly spray: Spray = Spray(),
   pub readonly bursts: List<Burst> = [],
+  pub readonly gang: Gang = Gang(),
   pub readonly crossing: Crossing? = none,
   flooded_ticks: Int = 0,
 }
@@ -59,6 +62,12 @@ pub type Voyage {
   // Once she has sailed, each hold keeps its count unless she's lost.
   claim every method {
     if old @has_sailed() { @phase == :lost or @cargo.has_same_loads(old @cargo) }
+  }
+
+  // Strapped grain stays just as it is until she's lost, and only the gang ties or cuts straps.
+  claim every method { @phase == :lost or @cargo.has_held_fast(old @cargo) }
+  claim every method except [work_on] {
+    identical(@gang, old @gang) and (@phase == :lost or @cargo.has_same_straps(old @cargo))
   }
 
   // The only way to sea is past the harbor master, and the only way to arrive is through the swell.
@@ -115,6 +124,7 @@ spec fn Voyage.logged_spilled(self) -> Int { @bursts.sum(burst => burst.spilled)
 pub fn Voyage.new(job: Job) -> Voyage {
   claim not result.has_sailed() and result.cargo.ashore == job.supply
   claim identical(result.job, job) and result.phase == :moored and result.bursts.is_empty()
+  claim result.gang.hours_left == 6 and every pile in result.cargo.piles { not pile.is_strapped }
 
   cargo = Cargo(job.supply, job.ship.capacities())
   Voyage { job, cargo, pose: Pose.resting(job.ship, job.ship.empty) }
@@ -192,6 +202,43 @@ pub fn Voyage.shovel_out(edit self, hold: Size) {
     if @cargo.shovel_out(hold) { @spray.bounce(hatch, i, drift: 3.0.copysign(hatch.x)) }
   }
 
+  @phase = :settling
+}
+
+// Returns none if the gang can do this now.
+pub fn Voyage.obstacle(self, work: Work, hold: Size) -> Obstacle? {
+  if @phase == :pouring { return :pouring }
+  if not @is_between_bursts() { return :too_late }
+  @gang.obstacle(work, @cargo.piles[hold])
+}
+
+pub fn Voyage.work_on(edit self, hold: Size, work: Work) {
+  // Work changes no count, and no other hold. It isn't a burst, so the wind stays as it was too.
+  claim @cargo.ashore == old @cargo.ashore and @cargo.spilled == old @cargo.spilled
+  claim @cargo.differs_by(old @cargo, hold, 0)
+  claim identical(self, Voyage { ..old self, cargo: @cargo, gang: @gang, phase: @phase })
+
+  spec pile = (old @cargo).piles.get(hold) else Pile([])
+  spec hours = gang.price(work, pile)
+  spec is_needed = match work {
+    :trim => not pile.is_strapped and not pile.is_level()
+    :strap => not pile.is_strapped
+    :cut_straps => pile.is_strapped
+  }
+  claim if old @is_between_bursts() and pile.count() > 0 and is_needed and hours <= old @gang.hours_left {
+    @phase == :settling
+      and @cargo.piles[hold].is_level()
+      and @cargo.piles[hold].is_strapped == (work == :strap)
+      and @gang.hours_left == old @gang.hours_left - hours
+      and @gang.chores == old @gang.chores + [Chore { work, hold, hours, bursts_before: @bursts.size }]
+  } else {
+    identical(self, old self)
+  }
+
+  if @obstacle(work, hold) is not none { return }
+  price = gang.price(work, @cargo.piles[hold])
+  @gang.charge(Chore { work, hold, hours: price, bursts_before: @bursts.size })
+  @cargo.work_on(hold, work)
   @phase = :settling
 }
 

@@ -1,0 +1,53 @@
+// The trimming gang: what it can do to a hold, what that costs, and where its hours went.
+import ./pile { Pile, columns_per_meter }
+
+pub const hours_per_load = 6
+
+pub type Work = trim | strap | cut_straps
+
+// Why a piece of work can't be done.
+pub type Obstacle = pouring | too_late | empty | strapped | not_strapped | level | too_few_hours
+
+// A piece of work that was done, and how many bursts came before it.
+pub data Chore { work: Work, hold: Size, hours: Size, bursts_before: Size }
+
+pub type Gang {
+  pub readonly hours_left: Int = hours_per_load,
+  pub readonly chores: List<Chore> = [],
+}
+  // Hours spent and hours left add up to 6, and neither is negative.
+  claim @chores.sum(chore => Int(chore.hours)) + @hours_left == 6 and 0 <= @hours_left <= 6
+
+pub fn Gang.new() -> Gang { Gang {} }
+
+// In hours.
+pub fn price(work: Work, pile: Pile) -> Size {
+  // A column is half a meter wide, and a part of a meter is charged as a whole one.
+  claim match work {
+    :trim => result == 1
+    :strap => pile.columns.size <= 2 * result < pile.columns.size + 2
+    :cut_straps => result == 0
+  }
+
+  match work {
+    :trim => 1
+    :strap => pile.columns.size.ceil_div(columns_per_meter)
+    :cut_straps => 0
+  }
+}
+
+pub fn Gang.obstacle(self, work: Work, pile: Pile) -> Obstacle? {
+  if pile.measures() == 0 { return :empty }
+  if pile.is_strapped and work != :cut_straps { return :strapped }
+  if not pile.is_strapped and work == :cut_straps { return :not_strapped }
+  if work == :trim and pile.is_level() { return :level }
+  if price(work, pile) > @hours_left { return :too_few_hours }
+  none
+}
+
+pub fn Gang.charge(edit self, chore: Chore) {
+  proved require chore.hours <= @hours_left
+
+  @hours_left -= chore.hours
+  @chores.push(chore)
+}
