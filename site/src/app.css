@@ -3,7 +3,7 @@ main {
   display: grid;
   grid-template-columns: minmax(0, 1fr) 20rem;
   gap: 0.6rem;
-  max-width: max(58rem, (100dvh - 15.5rem) * 1.77 + 22.6rem);
+  max-width: max(58rem, (100dvh - 18.5rem) * 1.77 + 22.6rem);
   margin-inline: auto;
   padding: 0.6rem 1rem 2rem;
   background: none;

@@ -4,6 +4,7 @@ import widgets/dialog
 import ./progress
 import ./rules/berth { Berth }
 import ./rules/fleet
+import ./rules/gang { Work }
 import ./rules/pose { tick }
 import ./rules/score
 import ./rules/spout { Aim }
@@ -20,6 +21,7 @@ pub live is_refused = @berth.is_refused
 pub live job = @voyage.job
 pub live phase = @voyage.phase
 pub live cargo = @voyage.cargo
+pub live gang = @voyage.gang
 pub live pose = @voyage.pose
 pub live aim = @voyage.aim
 pub live verdict = score.verdict(@voyage)
@@ -30,6 +32,7 @@ live is_underway = not @voyage.bursts.is_empty() and @verdict is none
 pub fn set_aim(new_aim: Aim) { @berth.set_aim(new_aim) }
 pub fn pour() { @berth.pour() }
 pub fn shovel_out(hold: Size) { @berth.shovel_out(hold) }
+pub fn work_on(hold: Size, work: Work) { @berth.work_on(hold, work) }
 
 pub action declare_ready() {
   skip if running

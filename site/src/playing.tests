@@ -29,10 +29,20 @@ pub fn load_marigold(tab: BrowserTab) {
 }
 
 // Each burst is an angle, a force and tenths of a second.
-pub fn load_heron(tab: BrowserTab, bursts: [(Int, Int, Int)]) {
+pub fn load(tab: BrowserTab, ship: Str, bursts: [(Int, Int, Int)]) {
   tab.click(css("#fleet"))
-  tab.click(css(".ships button", showing: "Heron"))
+  tab.click(css(".ships button", showing: ship))
   for (angle, force, tenths) in bursts { pour(tab, angle, force, tenths) }
+}
+
+pub fn load_heron(tab: BrowserTab, bursts: [(Int, Int, Int)]) { load(tab, "Heron", bursts) }
+
+// Presses each of the gang's buttons, and waits for the ship to settle after it.
+pub fn work(tab: BrowserTab, buttons: [Str]) {
+  for button in buttons {
+    tab.click(button)
+    wait(20s)
+  }
 }
 
 // These leave 330, 300 and 210 in the Heron's holds. She passes her survey, and capsizes.
@@ -43,6 +53,12 @@ pub const short_load = [(30, 14, 14), (30, 66, 21), (40, 20, 11), (40, 42, 24), 
 
 // These leave 430 in each of her narrow holds, and earn three stars.
 pub const tight_load = [(30, 14, 14), (30, 66, 21), (30, 15, 15), (30, 64, 22), (30, 17, 14)]
+
+// These leave 420, 90 and 400. She capsizes unless the gang works on her.
+pub const slack_load = [(30, 14, 14), (30, 66, 21), (30, 15, 15), (30, 64, 19), (30, 17, 13), (30, 38, 9)]
+
+// These leave 636, 80 and 634 in the Puffin's holds.
+pub const puffin_load = [(40, 20, 34), (35, 63, 34), (30, 63, 30), (45, 23, 30), (35, 39, 8)]
 
 // The measures that are aboard, spilled and ashore.
 pub fn tally(tab: BrowserTab) -> List<Text> { tab.texts(css(".tally dd")) }

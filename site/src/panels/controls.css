@@ -6,7 +6,9 @@
 .reading { grid-area: 1 / -2; color: var(--wheat); font-size: 1.15rem; font-variant-numeric: tabular-nums; white-space: nowrap }
 .trigger { display: grid; gap: 0.2rem; text-align: center }
 .trigger button { min-height: 2.6rem; font-size: 1.05rem; font-weight: 700 }
-.target { color: var(--faint) }
+
+/* It has room for two lines, so that the holds' buttons don't jump when one is strapped. */
+.target { align-content: center; min-height: 2em; color: var(--faint); line-height: 1 }
 
 @media (width < 40rem) {
   .controls { grid-template-columns: 1fr }

@@ -1,5 +1,8 @@
-import test_tabs { BrowserTab, css }
-import ../playing { numbers, open_game, pour, tally }
+import test_tabs { BrowserTab, css, wait }
+import ../playing {
+  aim, load, load_heron, load_marigold, loose_load, numbers, open_game, pour, puffin_load,
+  slack_load, survey, tally, tight_load, work,
+}
 
 with test_tabs
 
@@ -37,4 +40,136 @@ test "each hold shows what it has, in figures and in the picture" {
   expect tab.is_visible("Hold 2 is full")
   tab.click("Shovel out hold 2")
   expect tab.texts(css(".stowed")) == ["100", "679", "0"]
+}
+
+fn hours(tab: BrowserTab) -> Text { tab.texts(css(".hours")).join("") }
+fn loads(tab: BrowserTab) -> List<Text> { tab.texts(css(".stowed")) }
+fn advice(tab: BrowserTab) -> Text { tab.texts(css(".advice")).join("") }
+
+// What each hold's two buttons say under their names.
+fn reasons(tab: BrowserTab) -> List<Text> { tab.texts(css(".why")) }
+
+// Returns the aboard, shifted and bursts lines of the result.
+fn sail(tab: BrowserTab) -> List<Text> {
+  tab.click("Declare her ready")
+  wait(25s)
+  tab.texts(css(".result"))
+}
+
+// The ticket allows 5 measures or 0.3° either way.
+fn number_in(text: Str) -> F64 {
+  text.replace("°", "").cut(' ').0.to_float() else panic("no number")
+}
+
+// A press with the keyboard reaches a button's handler even when it's dimmed.
+fn expect_no_effect(tab: BrowserTab, button: Str) {
+  expect tab.is_disabled(button)
+  before = tab.texts(css(".dock, aside"))
+  tab.press_in(button, "enter")
+  expect tab.texts(css(".dock, aside")) == before
+}
+
+test "trimming the Marigold levels her, and halves what shifts" {
+  tab = open_game()
+  load_marigold(tab)
+  expect hours(tab) == "6 hours left"
+  work(tab, ["Trim hold 1", "Trim hold 2", "Trim hold 3"])
+  expect hours(tab) == "3 hours left" and tab.count(css(".pips .spent")) == 3
+  expect loads(tab) == ["400", "400", "400"] and survey(tab)[0] == "Level"
+  expect reasons(tab)[..2] == ["It's level", "No time"]
+  expect_no_effect(tab, "Trim hold 1")
+  expect number_in(sail(tab)[1]).is_near(48.0, 5.0)
+}
+
+test "a strapped hold takes no grain and gives none, until its straps are cut" {
+  tab = open_game()
+  load_marigold(tab)
+  work(tab, ["Strap hold 2"])
+  expect hours(tab) == "2 hours left" and tab.is_visible("Aimed at hold 2, which is strapped")
+  expect reasons(tab)[2..4] == ["Strapped", "Free"] and tab.is_focused("Cut straps on hold 2")
+  for button in ["Shovel out hold 2", "Trim hold 2"] { expect_no_effect(tab, button) }
+  pour(tab, 30, 36, 10)
+  expect advice(tab).starts_with("0 in, 100 spilled.")
+
+  work(tab, ["Cut straps on hold 2"])
+  expect hours(tab) == "2 hours left" and reasons(tab)[3] == "No time"
+  expect_no_effect(tab, "Strap hold 2")
+  pour(tab, 30, 36, 5)
+  expect loads(tab) == ["400", "450", "400"] and tally(tab) == ["1,250", "100", "650"]
+
+  tab.click("Start over")
+  tab.click("Give up")
+  expect hours(tab) == "6 hours left" and reasons(tab) == List.filled(6, Text("Empty"))
+  for hold in 1..=3 {
+    for verb in ["Trim", "Strap"] { expect_no_effect(tab, "{verb} hold {hold}") }
+  }
+}
+
+test "the gang's last hour wins the Puffin her third star" {
+  tab = open_game()
+  load(tab, "Puffin", puffin_load)
+  expect loads(tab) == ["636", "80", "634"]
+  expect tab.texts(css(".price")) == ["1 h", "4 h", "1 h", "5 h", "1 h", "4 h"]
+  work(tab, ["Strap hold 2", "Trim hold 1"])
+  expect hours(tab) == "0 hours left" and reasons(tab)[4] == "No time"
+  expect_no_effect(tab, "Trim hold 3")
+  result = sail(tab)
+  expect number_in(result[1]).is_near(28.0, 5.0) and result[2] == "5 bursts, 10 spilled"
+  expect tab.count(css(".earned")) == 3
+}
+
+test "the gang saves a Heron that would have capsized" {
+  tab = open_game()
+  load_heron(tab, slack_load)
+  expect loads(tab) == ["420", "90", "400"] and advice(tab).ends_with("would roll her over.")
+  expect tab.texts(css(".price"))[3] == "8 h"
+  expect_no_effect(tab, "Strap hold 2")
+  work(tab, ["Strap hold 1", "Strap hold 3", "Trim hold 2"])
+  expect hours(tab) == "1 hour left" and advice(tab).ends_with("She's fit to sail.")
+  expect number_in(sail(tab)[1]).is_near(68.0, 5.0) and tab.count(css(".earned")) == 2
+}
+
+test "trimming can cure a lean, and the refusal goes at once" {
+  tab = open_game()
+  load_heron(tab, tight_load + [(30, 38, 8)])
+  tab.click("Declare her ready")
+  expect survey(tab)[0] == "2.2° right" and tab.count(css(".refusal")) == 1
+  tab.click("Trim hold 2")
+  expect tab.count(css(".refusal")) == 0 and advice(tab).ends_with("She's settling…")
+  wait(20s)
+  expect survey(tab)[0] == "Level" or number_in(survey(tab)[0]) <= 0.3
+  tab.click("Declare her ready")
+  expect tab.is_visible("She has sailed")
+}
+
+test "trimming can make a lean worse" {
+  tab = open_game()
+  load_heron(tab, loose_load)
+  expect survey(tab)[0] == "1.4° left"
+  work(tab, ["Trim hold 2"])
+  expect number_in(survey(tab)[0]).is_near(5.8, 0.3) and survey(tab)[0].ends_with("left")
+  tab.click("Declare her ready")
+  expect tally(tab)[0] == "840" and tab.count(css(".refusal")) == 1
+}
+
+test "the gang does nothing during a burst, at sea or after the result" {
+  tab = open_game()
+  load_heron(tab, tight_load + [(30, 38, 6)])
+  work(tab, ["Strap hold 3"])
+  buttons = ["Strap hold 1", "Trim hold 2", "Cut straps on hold 3"]
+  expect not buttons.any(button => tab.is_disabled(button))
+
+  aim(tab, 45, 100, 1)
+  tab.click("Pour 10")
+  expect reasons(tab) == List.filled(6, Text("Pouring"))
+  for button in buttons { expect_no_effect(tab, button) }
+  wait(20s)
+  tab.click("Declare her ready")
+  for pause in [2s, 25s] {
+    wait(pause)
+    expect reasons(tab) == List.filled(6, Text("Too late"))
+    for button in buttons { expect_no_effect(tab, button) }
+  }
+
+  expect tab.count(css(".report")) == 1 and hours(tab) == "4 hours left"
 }

@@ -225,12 +225,17 @@ pub fn Voyage.work_on(edit self, hold: Size, work: Work) {
     :strap => not pile.is_strapped
     :cut_straps => pile.is_strapped
   }
-  claim if old @is_between_bursts() and pile.count() > 0 and is_needed and hours <= old @gang.hours_left {
+
+  claim if old @is_between_bursts()
+      and pile.count() > 0
+      and is_needed
+      and hours <= old @gang.hours_left {
     @phase == :settling
       and @cargo.piles[hold].is_level()
       and @cargo.piles[hold].is_strapped == (work == :strap)
       and @gang.hours_left == old @gang.hours_left - hours
-      and @gang.chores == old @gang.chores + [Chore { work, hold, hours, bursts_before: @bursts.size }]
+      and @gang.chores
+        == old @gang.chores + [Chore { work, hold, hours, bursts_before: @bursts.size }]
   } else {
     identical(self, old self)
   }
