@@ -77,9 +77,17 @@ view LadenShip() {
         <vessel.Heap ship={@ship} hold={@ship.holds[i]} pile={pile}/>
       }
     </g>
+    for i, pile in @cargo.piles key i {
+      if pile.is_strapped {
+        <vessel.Straps ship={@ship} hold={@ship.holds[i]} pile={pile}/>
+      }
+      if pile.is_strapped or harbor.voyage.has_sailed() {
+        <vessel.HatchCover ship={@ship} hold={@ship.holds[i]}/>
+      }
+    }
     if harbor.voyage.crossing is some(crossing) {
       for i, pile in crossing.stow.piles key i {
-        <vessel.Battened ship={@ship} hold={@ship.holds[i]} stow={pile}/>
+        <vessel.StowLine hold={@ship.holds[i]} stow={pile}/>
       }
     }
     for side in [-1, 1] {

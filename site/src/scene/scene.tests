@@ -1,5 +1,5 @@
 import test_tabs { BrowserTab, css, wait }
-import ../playing { aim, load_marigold, numbers, open_game }
+import ../playing { aim, load_marigold, numbers, open_game, work }
 
 with test_tabs
 
@@ -32,4 +32,34 @@ test "the swell rolls the ship one way and then the other, past the outline of i
   wait(2s)
   expect numbers(tab, ".ship", "transform")[2] > 8.0
   expect numbers(tab, ".stow-line:last-of-type", "d") == stow
+}
+
+test "strapped grain is drawn under a tarpaulin and a shut hatch, and stays put at sea" {
+  tab = open_game()
+  load_marigold(tab)
+  work(tab, ["Strap hold 2"])
+  expect (tab.count(css(".tarpaulin")), tab.count(css(".strap")), tab.count(css(".cover")))
+    == (1, 4, 1)
+
+  // The 400 measures are 2.5 m deep, on a floor that's 0.7 m up. The hold is 2 m to either side.
+  expect numbers(tab, ".tarpaulin", "d")[..2] == [-60.0, -96.0]
+
+  // The arc ends on the hatch, whose rim is 5.3 m above a keel that's 3.1 m down.
+  expect numbers(tab, ".guide.misses .end", "transform")[1].is_near(-66.0, 4.0)
+
+  drawn = numbers(tab, ".heap:nth-child(2) path:first-child", "d")
+  tab.click("Declare her ready")
+  for _ in 0..6 {
+    wait(2s)
+    expect numbers(tab, ".heap:nth-child(2) path:first-child", "d") == drawn
+  }
+
+  expect tab.count(css(".cover")) == 3 and tab.count(css(".stow-line")) == 2
+}
+
+test "cutting the straps uncovers the grain and opens the hatch" {
+  tab = open_game()
+  load_marigold(tab)
+  work(tab, ["Strap hold 2", "Cut straps on hold 2"])
+  expect tab.count(css(".tarpaulin, .strap, .cover, .guide.misses")) == 0
 }

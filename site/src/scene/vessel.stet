@@ -1,5 +1,5 @@
 // The ship in cross-section, drawn from the middle of its keel.
-import ../rules/pile { Pile }
+import ../rules/pile { Pile, column_width, columns_per_meter }
 import ../rules/ship { Fitting, Hold, Ship, coaming_thickness, floor_height, grain_height }
 import ../rules/vector { Vector, at }
 import ./paths { px }
@@ -95,15 +95,40 @@ fn filled(top: [Vector], left: F64, right: F64, floor: F64) -> Text {
   paths.polygon([at(left, floor), at(left, first.y)] + top + [at(right, last.y), at(right, floor)])
 }
 
-// At sea a hatch is covered, and a dashed line shows where the grain lay at the quay.
-pub view Battened(ship: Ship, hold: Hold, stow: Pile) {
+const tarpaulin_depth = 0.45
+
+// A tarpaulin lies over the grain, and a strap for each meter holds it down to the floor.
+pub view Straps(ship: Ship, hold: Hold, pile: Pile) {
+  live top = surface(hold, pile).map(point => at(point.x, min(point.y, ship.ceiling())))
+  live hem = @top.map(point => at(point.x, max(point.y - tarpaulin_depth, floor_height)))
+
+  // Grain that's up in the hatch is covered too.
+  live peak = surface(hold, pile).map(point => point.y).max() else floor_height
+
+  <g class="straps">
+    if @peak > ship.ceiling() {
+      <path class="tarpaulin" d={paths.box(hold.hatch_left(), ship.ceiling(), hold.hatch_right(), @peak)}/>
+    }
+    <path class="tarpaulin" d={paths.polygon(@top + @hem.reversed())}/>
+    for column in 1..hold.columns by columns_per_meter {
+      x = hold.left + F64(column) * column_width
+      <path class="strap" d={paths.line([at(x, floor_height), at(x, @top[column].y)])}/>
+    }
+  </g>
+}
+
+pub view HatchCover(ship: Ship, hold: Hold) {
   live rim = ship.hatch_top()
 
   <path
     class="cover"
     d={paths.box(hold.hatch_left() - 0.3, @rim, hold.hatch_right() + 0.3, @rim + 0.2)}
   />
-  if 0 < stow.measures() < stow.capacity() {
+}
+
+// At sea a dashed line shows where the loose grain lay at the quay.
+pub view StowLine(hold: Hold, stow: Pile) {
+  if 0 < stow.measures() < stow.capacity() and not stow.is_strapped {
     <path class="stow-line" d={paths.line(surface(hold, stow))}/>
   }
 }
