@@ -1,1 +1,1 @@
-.logbook { width: 40rem }
+.logbook { width: 45rem }

@@ -1,5 +1,5 @@
 import test_tabs { css }
-import ../playing { open_game, pour }
+import ../playing { load_marigold, open_game, pour, work }
 
 test "the logbook lists each burst with what became of it" with test_tabs {
   tab = open_game()
@@ -21,4 +21,29 @@ test "each burst is listed with the wind that it met" with test_tabs {
   for _ in 0..2 { pour(tab, 45, 45, 1) }
   tab.click("Logbook")
   expect tab.texts(css(".logbook td:nth-child(5)")) == ["← 4 kn", "5 kn →"]
+}
+
+test "work is listed in order among the bursts, and only bursts are numbered" with test_tabs {
+  tab = open_game()
+  load_marigold(tab)
+  work(tab, ["Strap hold 2"])
+  pour(tab, 30, 36, 10)
+  work(tab, ["Cut straps on hold 2"])
+  pour(tab, 30, 36, 5)
+  work(tab, ["Trim hold 3", "Trim hold 1"])
+  tab.click("Logbook")
+  rows = tab.texts(css(".logbook td")).filter(text => not text.is_empty()).join(" | ")
+  expect rows
+    == [
+      "1 | 30° | 15% | 4.0 s | Calm | 400 | 0",
+      "2 | 30° | 58% | 4.0 s | Calm | 400 | 0",
+      "3 | 30° | 36% | 4.0 s | Calm | 400 | 0",
+      "Strapped hold 2 | 4 hours",
+      "4 | 30° | 36% | 1.0 s | Calm | 0 | 100",
+      "Cut straps on hold 2 | 0 hours",
+      "5 | 30° | 36% | 0.5 s | Calm | 50 | 0",
+      "Trimmed hold 3 | 1 hour",
+      "Trimmed hold 1 | 1 hour",
+    ].join(" | ")
+  expect tab.bounding_box(css("th:last-child")).x < tab.bounding_box("Close").x
 }
