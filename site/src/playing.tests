@@ -63,6 +63,7 @@ pub const puffin_load = [(40, 20, 34), (35, 63, 34), (30, 63, 30), (45, 23, 30),
 // The measures that are aboard, spilled and ashore.
 pub fn tally(tab: BrowserTab) -> List<Text> { tab.texts(css(".tally dd")) }
 pub fn survey(tab: BrowserTab) -> List<Text> { tab.texts(css(".survey dd")) }
+pub fn shares(tab: BrowserTab) -> List<Text> { tab.texts(css(".shares dd")) }
 pub fn dials(tab: BrowserTab) -> List<Text> { tab.texts(css(".reading")) }
 
 // The numbers in an attribute, such as a path or a transform.

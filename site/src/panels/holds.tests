@@ -1,6 +1,6 @@
 import test_tabs { BrowserTab, css, wait }
 import ../playing {
-  aim, load, load_heron, load_marigold, loose_load, numbers, open_game, pour, puffin_load,
+  aim, load, load_heron, load_marigold, loose_load, numbers, open_game, pour, puffin_load, shares,
   slack_load, survey, tally, tight_load, work,
 }
 
@@ -115,7 +115,7 @@ test "the gang's last hour wins the Puffin her third star" {
   expect_no_effect(tab, "Trim hold 3")
   result = sail(tab)
   expect number_in(result[1]).is_near(28.0, 5.0) and result[2] == "5 bursts, 10 spilled"
-  expect tab.count(css(".earned")) == 3
+  expect shares(tab)[1] == "0" and tab.count(css(".earned")) == 3
 }
 
 test "the gang saves a Heron that would have capsized" {
@@ -126,7 +126,9 @@ test "the gang saves a Heron that would have capsized" {
   expect_no_effect(tab, "Strap hold 2")
   work(tab, ["Strap hold 1", "Strap hold 3", "Trim hold 2"])
   expect hours(tab) == "1 hour left" and advice(tab).ends_with("She's fit to sail.")
-  expect number_in(sail(tab)[1]).is_near(68.0, 5.0) and tab.count(css(".earned")) == 2
+  shifted = sail(tab)[1]
+  expect number_in(shifted).is_near(68.0, 5.0) and tab.count(css(".earned")) == 2
+  expect shares(tab) == ["0", shifted.cut(' ').0, "0"]
 }
 
 test "trimming can cure a lean, and the refusal goes at once" {

@@ -18,6 +18,11 @@ li { display: flex; gap: 0.5rem; align-items: center; margin: 0 }
 .star { color: #8b8577; font-size: 1.6rem; line-height: 1.15 }
 .earned { font-weight: 600 }
 .earned .star { color: #d9920a }
+.shares { display: flex; gap: 0.3rem; align-items: end; margin: -0.4rem 0 0.6rem; line-height: 1.2; white-space: nowrap }
+.shares small, .shares dt { color: #5b6670; font-size: 0.7rem }
+.shares dl { flex: 1; display: flex; gap: 0; margin: 0; text-align: center }
+.shares dl div { flex: 1; display: block }
+.shares dd { margin: 0; font-weight: 600 }
 .row { --gap: 0.5rem }
 
 @media (prefers-reduced-motion: no-preference) {

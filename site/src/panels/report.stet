@@ -42,6 +42,7 @@ pub view Report(verdict: Verdict) {
         </li>
       }
     </ul>
+    if harbor.voyage.crossing is some(crossing) { <Shares shares={crossing.shares}/> }
     if fleet.jobs.all(job => progress.best(job.name) > 0) {
       <p>"The whole fleet has sailed, for {progress.total} stars."</p>
     }
@@ -54,4 +55,15 @@ pub view Report(verdict: Verdict) {
       <button autofocus={not @has_next} on.click={harbor.start_over()}>"Load her again"</button>
     </div>
   </section>
+}
+
+view Shares(shares: [Int]) {
+  <div class="shares">
+    <small>"Shifted"</small>
+    <dl>
+      for hold, share in shares key hold {
+        <div><dt>"Hold {hold + 1}"</dt><dd>{share}</dd></div>
+      }
+    </dl>
+  </div>
 }

@@ -1,5 +1,8 @@
 import test_tabs { css, wait }
-import ../playing { load_heron, load_marigold, loose_load, open_game, pour, short_load, tally }
+import ../playing {
+  load, load_heron, load_marigold, loose_load, open_game, pour, puffin_load, shares, short_load,
+  slack_load, tally,
+}
 import ../rules/samples { pour_into, run_out }
 import ../rules/spout { Aim }
 import ../rules/survey
@@ -23,6 +26,8 @@ test "a well loaded ship earns three stars" {
   expect tab.is_visible("The cargo held")
     and tab.is_visible("She rolled 17°, and came through safely.")
   expect tab.texts(css(".earned .result")) == ["1,200 aboard", "98 shifted", "3 bursts, 0 spilled"]
+  expect tab.texts(css(".shares dt")) == ["Hold 1", "Hold 2", "Hold 3"]
+  expect shares(tab) == ["21", "35", "42"]
 
   tab.click("Load her again")
   expect tally(tab) == ["0", "0", "2,000"] and tab.is_focused("Pour 200")
@@ -43,6 +48,7 @@ test "an empty ship earns nothing, though nothing in it can shift" {
   tab.click("Sail anyway")
   wait(25s)
   expect tab.is_visible("She sailed short") and tab.count(css(".earned")) == 0
+  expect shares(tab) == ["0", "0", "0"]
 }
 
 test "starting over in the middle of a burst asks first, and leaves nothing behind" {
@@ -66,6 +72,7 @@ test "a ship that's sunk in the middle of a burst still has all its grain accoun
   tab.click("Heron, 0 stars")
   for (force, tenths) in [(68, 20), (64, 23), (48, 60)] { pour(tab, 30, force, tenths) }
   expect tab.is_visible("Sunk at the quay") and tab.count(css(".earned")) == 0
+  expect shares(tab).is_empty()
 
   // All that left the silo is now spilled, whether the logbook has it as landing or as missing.
   tab.click("Logbook")
@@ -88,6 +95,24 @@ test "a ship that capsizes with her order aboard earns nothing, and spills it al
   wait(25s)
   expect tab.is_visible("She capsized") and tab.count(css(".earned")) == 0
   expect tally(tab) == ["0", "1,260", "740"] and tab.is_visible("★ 0/18")
+}
+
+test "the shares show which hold cost the Puffin a star" {
+  tab = open_game()
+  load(tab, "Puffin", puffin_load)
+  tab.click("Declare her ready")
+  wait(25s)
+  expect tab.is_visible("103 shifted") and shares(tab) == ["18", "65", "20"]
+  expect tab.count(css(".earned")) == 2
+}
+
+test "a ship that capsizes has shares too" {
+  tab = open_game()
+  load_heron(tab, slack_load)
+  tab.click("Declare her ready")
+  wait(25s)
+  expect tab.is_visible("She capsized") and tab.is_visible("121 shifted")
+  expect shares(tab) == ["8", "90", "23"]
 }
 
 const lesson = "The swell rolled her over. Grain runs furthest in a wide, slack hold, so fill the narrow ones first."

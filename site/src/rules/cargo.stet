@@ -150,7 +150,7 @@ pub spec fn Cargo.outside(self, earlier: Cargo) -> Int {
   range_list(0, @piles.size).sum(hold => @outside_in(hold, earlier))
 }
 
-spec fn Cargo.outside_in(self, hold: Int, earlier: Cargo) -> Int {
+pub spec fn Cargo.outside_in(self, hold: Int, earlier: Cargo) -> Int {
   if 0 <= hold < min(@piles.size, earlier.piles.size) {
     @piles[hold].outside(earlier.piles[hold])
   } else {
@@ -158,10 +158,12 @@ spec fn Cargo.outside_in(self, hold: Int, earlier: Cargo) -> Int {
   }
 }
 
-pub fn Cargo.shifted_from(self, earlier: Cargo) -> Int {
-  claim result == @outside(earlier)
+// The same, for each hold.
+pub fn Cargo.shifted_from(self, earlier: Cargo) -> List<Int> {
+  claim result.sum() == @outside(earlier) and result.size == @piles.size
+  claim every hold, share in result { share == @outside_in(hold, earlier) }
 
-  var shifted = 0
-  for i, pile in @piles { shifted += pile.shifted_from(earlier.piles[i]) }
-  shifted
+  var shares = List<Int>()
+  for i, pile in @piles { shares.push(pile.shifted_from(earlier.piles[i])) }
+  shares
 }

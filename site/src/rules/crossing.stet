@@ -15,8 +15,11 @@ pub type Crossing {
   pub readonly seconds: F64 = 0.0,
   // The most measures that were out of place at once. Grain that slides back has still shifted.
   pub readonly shifted: Int = 0,
+  // Each hold's part of that, as it stood when the count first got so high.
+  pub readonly shares: List<Int>,
   pub readonly worst_lean: F64 = 0.0,
 }
+  claim @shares.sum() == @shifted
   claim every method { @can_follow(old self) }
 
 // The outline that shifting is measured against stays as it was, and the count never falls.
@@ -24,7 +27,10 @@ pub spec fn Crossing.can_follow(self, earlier: Crossing) -> Bool {
   identical(@stow, earlier.stow) and @shifted >= earlier.shifted
 }
 
-pub fn Crossing.new(stow: Cargo) -> Crossing { Crossing { stow } }
+pub fn Crossing.new(stow: Cargo) -> Crossing {
+  Crossing { stow, shares: List.filled(stow.piles.size, 0) }
+}
+
 pub fn Crossing.is_over(self) -> Bool { @seconds >= duration }
 
 // The swell builds as the harbor is left behind, and dies away at the end.
@@ -35,8 +41,19 @@ pub fn Crossing.sea(self, swell_height: F64) -> Sea {
 
 pub fn Crossing.advance(edit self, cargo: Cargo, lean: F64) {
   claim @shifted == max(old @shifted, cargo.outside(@stow))
+  claim if @shifted > old @shifted {
+    @shares.size == cargo.piles.size
+      and every hold, share in @shares { share == cargo.outside_in(hold, @stow) }
+  } else {
+    @shares == old @shares
+  }
 
   @seconds += tick
-  @shifted = max(@shifted, cargo.shifted_from(@stow))
+  shares = cargo.shifted_from(@stow)
+  if shares.sum() > @shifted {
+    @shifted = shares.sum()
+    @shares = shares
+  }
+
   @worst_lean = max(@worst_lean, lean.abs())
 }

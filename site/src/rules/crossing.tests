@@ -40,3 +40,15 @@ test "a crossing meets one crest at its full height, and begins and ends in calm
   expect crests == [3.0]
   expect heights[0] == 0.0 and crossing.sea(3.0).height_at(0.0) == 0.0
 }
+
+test "the shares are from when the count first reached its highest" {
+  var crossing = Crossing(lying([[4, 4], [5, 5]]))
+  expect crossing.shares == [0, 0]
+  crossing.advance(lying([[8, 0], [5, 5]]), 0.0)
+  crossing.advance(lying([[6, 2], [8, 2]]), 0.0)
+  expect crossing.shares == [2, 3]
+
+  // The count is as high again, and the second hold has its own worst.
+  crossing.advance(lying([[3, 5], [1, 9]]), 0.0)
+  expect crossing.shares == [2, 3] and crossing.shifted == 5
+}
