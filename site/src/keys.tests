@@ -34,10 +34,10 @@ test "a slider that has the focus keeps the arrow keys for itself" {
   expect tab.is_visible("Pouring…")
 }
 
-test "the help lists the keys" {
+test "the help explains the gang, and lists the keys" {
   tab = open_game()
   tab.click("How to play")
-  expect tab.is_visible("Raise the spout")
+  expect tab.is_visible("Raise the spout") and tab.has_text(css(".help"), "6 hours for each load")
   tab.press("escape")
   expect not tab.is_visible("Raise the spout")
 }

@@ -2,6 +2,7 @@
 import widgets/dialog
 import widgets/shortcuts
 import ../keys
+import ../rules/gang { hours_per_load }
 import ../rules/spout { measures_per_second }
 
 pub view Help(on.close) {
@@ -19,9 +20,17 @@ pub view Help(on.close) {
         "either side is underwater. Grain that you shovel out counts as spilled."
       </li>
       <li>
+        <b>"Send in the gang. "</b>
+        "It has {hours_per_load} hours for each load. Trim levels a hold in an hour, which can change "
+        "her lean. Strap takes an hour for each meter of width, and trims it too. Strapped grain "
+        "can't shift, but its hatch is shut to the spout and the shovel. Cutting straps is free, and "
+        "gives no hours back."
+      </li>
+      <li>
         <b>"Ride the swell. "</b>
         "Steep heaps in wide holds slide the most, and a full hold can't shift at all. Deliver the "
-        "order for one star, and meet the other two goals for the rest."
+        "order for one star, and meet the other two goals for the rest. The result shows which "
+        "holds shifted."
       </li>
     </ol>
     <shortcuts.Sheet commands={keys.commands}/>

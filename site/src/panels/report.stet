@@ -20,7 +20,9 @@ fn story(verdict: Verdict) -> Text {
     :held => "{@roll}, and came through safely."
     :shifted => "{@roll}, and the loose grain ran. Full holds and level piles move least."
     :short => "{@roll} and came through, but without the full order."
-    :capsized => "The swell rolled her over. Grain runs furthest in a wide, slack hold, so fill the narrow ones first."
+    :capsized => "The swell rolled her over. Grain runs furthest in a wide, slack hold. Strap it if there's time, or else keep it empty."
+    :swamped if harbor.gang.chores.any(chore => chore.work == :strap) =>
+      "The harbor poured in at a hatch, which straps can't prevent. Load both sides in turn."
     :swamped => "The harbor poured in at an open hatch. Load both sides in turn."
   }
 }

@@ -81,6 +81,16 @@ test "a ship that's sunk in the middle of a burst still has all its grain accoun
   expect tally(tab) == ["0", logged.with_commas(), (2000 - logged).with_commas()]
 }
 
+test "a ship that sinks with straps on isn't said to have had her hatch open" {
+  tab = open_game()
+  load_heron(tab, [(30, 68, 20), (30, 64, 23)])
+  tab.click("Strap hold 3")
+  pour(tab, 30, 48, 60)
+  expect tab.texts(css(".report p"))
+    == ["The harbor poured in at a hatch, which straps can't prevent. Load both sides in turn."]
+  expect tally(tab)[0] == "0" and tab.count(css(".tarpaulin")) == 0
+}
+
 test "a ship that capsizes with her order aboard earns nothing, and spills it all" {
   tab = open_game()
   tab.click(css("#fleet"))
@@ -115,7 +125,7 @@ test "a ship that capsizes has shares too" {
   expect shares(tab) == ["8", "90", "23"]
 }
 
-const lesson = "The swell rolled her over. Grain runs furthest in a wide, slack hold, so fill the narrow ones first."
+const lesson = "The swell rolled her over. Grain runs furthest in a wide, slack hold. Strap it if there's time, or else keep it empty."
 
 test "the Heron's briefing and her capsize both blame the wide hold" {
   tab = open_game()
