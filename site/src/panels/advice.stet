@@ -1,29 +1,44 @@
 // A line under the picture that says what the last burst did, and what to do next.
 import ../harbor
 import ../rules/forecast { Forecast }
+import ../rules/pile { Pile }
 import ../rules/voyage { Voyage }
 
-fn can_load_high_side(voyage: Voyage) -> Bool {
+// The piles on the side that she leans toward if `side` is 1, or on the other if it's -1.
+fn piles_on(voyage: Voyage, side: F64) -> List<Pile> {
+  var piles = List<Pile>()
   for i, hold in voyage.job.ship.holds {
     // Rounding keeps a hold that's amidships from counting for either side.
-    is_high = hold.middle().round_to(2) * voyage.pose.lean < 0.0
-    if is_high and not voyage.cargo.piles[i].is_full() { return voyage.cargo.ashore > 0 }
+    if hold.middle().round_to(2) * voyage.pose.lean * side > 0.0 {
+      piles.push(voyage.cargo.piles[i])
+    }
   }
 
-  false
+  piles
+}
+
+// Straps cost hours, so cutting them is the last resort.
+fn cure_for_lean(voyage: Voyage) -> Text {
+  (low, high) = if voyage.pose.lean < 0.0 { ("left", "right") } else { ("right", "left") }
+  with_room = piles_on(voyage, -1.0).filter(pile => voyage.cargo.ashore > 0 and not pile.is_full())
+  with_grain = piles_on(voyage, 1.0).filter(pile => pile.measures() > 0)
+  if with_room.any(pile => not pile.is_strapped) {
+    "She leans {low}, and needs weight on the {high}."
+  } else if with_grain.any(pile => not pile.is_strapped) or (with_room + with_grain).is_empty() {
+    "She leans {low}, so shovel some out on that side."
+  } else if not with_room.is_empty() {
+    "She leans {low}, so cut the straps on the {high} and pour there."
+  } else {
+    "She leans {low}, so cut the straps on that side and shovel."
+  }
 }
 
 fn next_step(voyage: Voyage, forecast: Forecast?) -> Text {
   shortfall = voyage.job.goals.order - voyage.cargo.aboard()
-  (low, high) = if voyage.pose.lean < 0.0 { ("left", "right") } else { ("right", "left") }
   if shortfall > voyage.cargo.ashore {
     "There's too little left to fill the order, so you may want to start over."
   } else if voyage.faults().has(:leans_too_far) {
-    if can_load_high_side(voyage) {
-      "She leans {low}, and needs weight on the {high}."
-    } else {
-      "She leans {low}, so shovel some out on that side."
-    }
+    cure_for_lean(voyage)
   } else if voyage.faults().has(:mark_underwater) {
     "Her mark is under. Level her, or shovel some out."
   } else if shortfall > 0 {

@@ -1,8 +1,8 @@
 import test_tabs { BrowserTab, css, wait }
-import ../playing { load_heron, loose_load, open_game, pour, short_load, tight_load }
+import ../playing { load_heron, loose_load, open_game, pour, short_load, tight_load, work }
 import ../rules/berth { Berth }
 import ../rules/fleet
-import ../rules/pile { Pile }
+import ../rules/gang { Work }
 import ../rules/samples { aimed_at, pour_into, run_out, solutions }
 import ../rules/spout { Aim }
 
@@ -40,6 +40,27 @@ test "once the silo is empty, the advice for a lean is to shovel" {
   expect said(tab) == "0 in, 600 spilled. She leans left, so shovel some out on that side."
 }
 
+test "the advice for a lean doesn't send grain or a shovel to a strapped hold" {
+  tab = open_game()
+  load_heron(tab, [(30, 14, 14), (30, 66, 3)])
+  expect said(tab) == "30 in, 0 spilled. She leans left, and needs weight on the right."
+  work(tab, ["Strap hold 3"])
+  expect said(tab) == "30 in, 0 spilled. She leans left, so shovel some out on that side."
+  work(tab, ["Strap hold 1"])
+  expect said(tab)
+    == "30 in, 0 spilled. She leans left, so cut the straps on the right and pour there."
+}
+
+test "once the silo is empty, the advice for a strapped low side is to cut and shovel" {
+  tab = open_game()
+  for force in [15, 58, 36] { pour(tab, 30, force, 40) }
+  pour(tab, 30, 14, 20)
+  pour(tab, 45, 100, 60)
+  work(tab, ["Strap hold 1"])
+  expect said(tab)
+    == "0 in, 600 spilled. She leans left, so cut the straps on that side and shovel."
+}
+
 // The piles whose holds lie mostly to the left of the keel if `side` is -1, or to the right if
 // it's 1.
 fn piles_to(voyage: Voyage, side: F64) -> List<Pile> {
@@ -51,19 +72,27 @@ fn piles_to(voyage: Voyage, side: F64) -> List<Pile> {
   piles
 }
 
-test "in any game, the advice for a lean can be followed" (number: u8, holds: [u8; 7]) {
+test "in any game, the advice for a lean can be followed" (number: u8, turns: [(u8, Bool); 7]) {
   set_time_limit(180s)
   var voyage = Voyage(fleet.jobs[number % fleet.jobs.size])
-  for hold in holds {
+  for (hold, is_strapped) in turns {
     pour_into(edit voyage, hold % voyage.cargo.piles.size, Aim { angle: 35, tenths: 40 })
+    if is_strapped { voyage.work_on(hold % voyage.cargo.piles.size, :strap) }
     run_out(edit voyage)
     if voyage.phase == :lost { break }
     text = advice(voyage, forecast.of(voyage))
     low = if voyage.pose.lean < 0.0 { -1.0 } else { 1.0 }
-    can_load = voyage.can_pour() and piles_to(voyage, -low).any(pile => not pile.is_full())
-    can_lighten = piles_to(voyage, low).any(pile => pile.measures() > 0)
+    can_load = voyage.can_pour()
+      and piles_to(voyage, -low).any(pile => not pile.is_full() and not pile.is_strapped)
+    can_lighten = piles_to(voyage, low).any(pile => pile.measures() > 0 and not pile.is_strapped)
     expect can_load or not text.contains("needs weight")
     expect (can_lighten and not can_load) or not text.contains("shovel some out on that side")
+    if text.contains("cut the straps") {
+      side = if text.contains("on that side") { low } else { -low }
+      expect not can_load
+        and not can_lighten
+        and piles_to(voyage, side).any(pile => pile.is_strapped)
+    }
   }
 }
 
@@ -191,7 +220,14 @@ fn expect_true_advice(take berth: Berth, idle_aim: Aim) {
 type TopUp = Int where 1 <= it <= 15
 
 // A player who doesn't wait shovels while she's still rocking.
-data Turn { hold: u8, tenths: TopUp, shoveled_hold: u8?, is_hurried: Bool, idle_aim: Aim }
+data Turn {
+  hold: u8,
+  tenths: TopUp,
+  shoveled_hold: u8?,
+  work: (u8, Work)?,
+  is_hurried: Bool,
+  idle_aim: Aim,
+}
 
 // Few loads that are drawn from nothing would pass the harbor master, so these begin with one that
 // does. Half are the Heron's, which is the nearest to capsizing.
@@ -222,6 +258,12 @@ test "in any game, a ship that's called fit arrives, and one that's warned of ca
 
     if turn.shoveled_hold is some(hold) {
       berth.shovel_out(hold % holds)
+      wait_for(edit berth)
+      expect_true_advice(berth, turn.idle_aim)
+    }
+
+    if turn.work is some((hold, chosen)) {
+      berth.work_on(hold % holds, chosen)
       wait_for(edit berth)
       expect_true_advice(berth, turn.idle_aim)
     }
