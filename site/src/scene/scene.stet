@@ -1,4 +1,4 @@
-// The picture of the harbor, in layers from the sky to the water's surface.
+// The picture of the harbor, in layers from the sky to the ship and the spout.
 import ../harbor
 import ../rules/vector { at }
 import ./backdrop
@@ -51,9 +51,9 @@ pub view Scene() {
       <Quay fullness={F64(@cargo.ashore) / F64(@cargo.supply)} lean_limit={@job.lean_limit}/>
     </g>
     <g class="spray"><jet.Kernels grains={harbor.voyage.spray.grains}/></g>
+    <water.Surface sea={@sea}/>
     <LadenShip/>
     <g class="stream"><jet.Kernels grains={harbor.voyage.stream.airborne}/></g>
-    <water.InFront sea={@sea}/>
     if @shows_forces { <Forces voyage={harbor.voyage}/> }
     if harbor.arc is some(arc) { <jet.Guide arc={arc}/> }
     <g class="shore">

@@ -63,3 +63,9 @@ test "cutting the straps uncovers the grain and opens the hatch" {
   work(tab, ["Strap hold 2", "Cut straps on hold 2"])
   expect tab.count(css(".tarpaulin, .strap, .cover, .guide.misses")) == 0
 }
+
+test "the ship is drawn over the sea's tint and waterline, so that neither crosses her holds" {
+  tab = open_game()
+  expect tab.count(css(".tint, .waterline")) == 2
+  expect tab.count(css(".tint ~ .waterline ~ .ship .topsides")) == 1
+}

@@ -1,4 +1,5 @@
-// The sea is drawn behind the ship, and again as a tint over it, which shows the waterline.
+// The sea is drawn behind the quay, and again as a tint over it and the spilled grain. The ship is
+// drawn over both, so that her holds look dry.
 import ../rules/sea { Sea }
 import ../rules/vector { Vector, at }
 import ./paths
@@ -27,7 +28,7 @@ pub view Behind(sea: Sea) {
   <path fill="url(#depths)" d={body(sea)}/>
 }
 
-pub view InFront(sea: Sea) {
+pub view Surface(sea: Sea) {
   <path class="tint" d={body(sea)}/>
   <path class="waterline" d={paths.line(surface(sea))}/>
 }
