@@ -28,5 +28,5 @@
 .night {
   --zenith: #0a1230; --horizon: #35507d; --haze: #8294b8; --hills: #1b2a4a; --sea: #1b4468;
   --sun: #e9efff; --sun-position: 300px -340px; --cloud: #7287b430; --paint: #5b4a80;
-  --stars: 0.9; --window: #ffd98a; --steel: #7c8ea8;
+  --stars: 0.9; --window: #ffd98a; --steel: #7c8ea8; --lettering: #dfe7f7;
 }

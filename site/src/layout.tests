@@ -1,6 +1,7 @@
 // Measures the page in a real browser.
 import test_tabs { BoundingBox, BrowserTab, css, wait }
-import ./playing { aim, load_heron, load_marigold, loose_load, open_game, tight_load }
+import ./playing { aim, load, load_heron, load_marigold, loose_load, open_game, tight_load }
+import ./rules/fleet
 import ./rules/score { Verdict }
 
 with test_tabs
@@ -105,5 +106,16 @@ test "in any window, every result shows whole" {
       tab.resize(width, height)
       expect_whole_result(tab)
     }
+  }
+}
+
+test "each ship's name is on her pennant, clear of her mast and funnel" {
+  tab = open_game()
+  for job in fleet.jobs {
+    load(tab, job.name, [])
+    name = tab.bounding_box(css(".scene .ship-name"))
+    expect is_inside(name, tab.bounding_box(css(".scene .pennant")))
+    if job.ship.fittings.is_empty() { continue }
+    expect not tab.bounding_boxes(css(".scene .fitting")).any(box => box.overlaps(name))
   }
 }

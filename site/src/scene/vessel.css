@@ -1,12 +1,12 @@
-.bridge { fill: color-mix(in oklab, var(--hills) 14%, var(--haze)); opacity: 0.85 }
-.bridge .window { fill: var(--window, var(--hills)) }
+.bridge { fill: var(--steel, var(--hills)); opacity: 0.28 }
+.bridge .window { fill: var(--window, var(--haze)) }
 .bridge .rigging { fill: none; stroke: var(--hills) }
 .bridge .pennant { fill: #d9593d }
 
-.bridge text {
-  fill: color-mix(in oklab, var(--hills) 55%, black);
+.ship-name {
+  fill: var(--lettering, color-mix(in oklab, var(--hills) 45%, black));
   font: 700 13px var(--font-heading);
-  letter-spacing: 3px;
+  letter-spacing: 2px;
   text-anchor: middle;
   text-transform: uppercase;
 }

@@ -4,16 +4,21 @@ import ../rules/ship { Fitting, Hold, Ship, coaming_thickness, floor_height, gra
 import ../rules/vector { Vector, at }
 import ./paths { px }
 
-// The bridge stands further aft, out of the grain's way, so it's drawn paler than the rest.
+// The bridge stands further aft, out of the grain's way, so it's only a shape in the haze. Her name
+// flies from its mast, above anything that stands on the deck.
 pub view Bridge(ship: Ship, name: Str) {
-  <g class="bridge" transform={paths.moved_to(at(0.0, ship.depth))}>
-    <path class="rigging" d="M{px(-ship.beam / 2.0) + 6.0} 0L0-150L{px(ship.beam / 2.0) - 6.0} 0"/>
-    <path d="M-104 0v-44h-8v-5h46v-30h-7v-5h71v-78h4v78h71v5h-7v30h46v5h-8v44z"/>
-    <path class="pennant" d="M2-162l30 6-30 7z"/>
-    for i in -2..=2 {
-      <rect class="window" x={i * 24 - 9} y="-73" width="18" height="15" rx="2"/>
-    }
-    <text y="-27">{name}</text>
+  live fly = 22 + 12 * name.size
+
+  <g transform={paths.moved_to(at(0.0, ship.depth))}>
+    <g class="bridge">
+      <path class="rigging" d="M{px(-ship.beam / 2.0) + 6.0} 0L0-130L{px(ship.beam / 2.0) - 6.0} 0"/>
+      <path d="M-104 0v-44h-8v-5h46v-30h-7v-5h71v-78h4v78h71v5h-7v30h46v5h-8v44z"/>
+      for i in -2..=2 {
+        <rect class="window" x={i * 24 - 9} y="-73" width="18" height="15" rx="2"/>
+      }
+      <path class="pennant" d="M2-162h{@fly}l-10 11 10 11h{-@fly}z"/>
+    </g>
+    <text class="ship-name" x={@fly / 2 - 1} y="-146.5">{name}</text>
   </g>
 }
 
