@@ -6,6 +6,7 @@ import ./harbor
 import ./keys
 import ./panels/advice { Advice }
 import ./panels/controls { Controls }
+import ./panels/glance { Glance }
 import ./panels/help { Help }
 import ./panels/holds { Holds }
 import ./panels/inspection { Inspection, Refusal }
@@ -51,6 +52,7 @@ view Page() {
         if harbor.is_refused { <Refusal/> }
         if harbor.verdict is some(verdict) { <Report verdict={verdict}/> } else { <Advice/> }
       </div>
+      <Glance/>
       <Controls/>
       <Holds/>
     </div>

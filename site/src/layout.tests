@@ -119,3 +119,36 @@ test "each ship's name is on her pennant, clear of her mast and funnel" {
     expect not tab.bounding_boxes(css(".scene .fitting")).any(box => box.overlaps(name))
   }
 }
+
+test "on a phone, the order and the amounts show with the picture and Pour" {
+  tab = open_game()
+  expect not tab.is_visible(css(".glance"))
+  tab.resize(390, 800)
+  load(tab, "Empress", [(30, 47, 47), (45, 100, 3)])
+  expect tab.texts(css(".glance dt")) == ["Order", "Aboard", "Spilled"]
+  expect tab.texts(css(".glance dd")) == ["2,200", "470", "30"]
+  screen = BoundingBox { x: 0.0, y: 0.0, width: 390.0, height: 800.0 }
+  for part in [".scene", ".glance", "#pour"] {
+    expect is_inside(tab.bounding_box(css(part)), screen)
+  }
+
+  // Two lines of 12 pixels are at least 24 high. The Empress leaves the label the least room.
+  label = tab.bounding_box(css(".two-lines"))
+  expect label.height >= 24.0 and is_inside(label, tab.bounding_box(css(".scene")))
+}
+
+test "in any window, the gang's buttons have room for their words" {
+  set_time_limit(120s)
+  tab = open_game()
+  load(tab, "Empress", [(30, 47, 10)])
+  tab.click("Strap hold 3")
+  for width in widths {
+    for height in heights {
+      tab.resize(width, height)
+      buttons = tab.bounding_boxes(css(".work button"))
+      for i, words in tab.bounding_boxes(css(".offer")) { expect is_inside(words, buttons[i]) }
+      for i, words in tab.bounding_boxes(css(".why")) { expect words.width <= buttons[i].width }
+      expect not tab.overflows_horizontally(css("html"))
+    }
+  }
+}

@@ -39,3 +39,11 @@
   paint-order: stroke;
   font: 700 14px var(--font-sans);
 }
+
+.two-lines { display: none }
+
+/* On a phone the label is larger, and one line of it wouldn't fit beside the widest ship. */
+@media (width < 40rem) {
+  .one-line { display: none }
+  .load-mark .two-lines { display: inline; stroke-width: 7; font-size: 36px }
+}

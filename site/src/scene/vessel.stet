@@ -142,6 +142,9 @@ pub view LoadMark(position: Vector, is_underwater: Bool) {
   <g class="load-mark" class.underwater={is_underwater} transform={paths.moved_to(position)}>
     <circle r="9"/>
     <path d="M-16 0h32"/>
-    if position.x > 0.0 { <text x="22" y="5">"Load mark"</text> }
+    if position.x > 0.0 {
+      <text class="one-line" x="22" y="5">"Load mark"</text>
+      <text class="two-lines" x="22" y="-6">"Load " <tspan x="22" dy="34">"mark"</tspan></text>
+    }
   </g>
 }
