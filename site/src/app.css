@@ -3,24 +3,30 @@ main {
   display: grid;
   grid-template-columns: minmax(0, 1fr) 20rem;
   gap: 0.6rem;
-  max-width: max(58rem, (100dvh - 18.5rem) * 1.77 + 22.6rem);
+  max-width: max(var(--least-width, 58rem), (100dvh - 18.5rem) * 1.77 + 22.6rem);
   margin-inline: auto;
   padding: 0.6rem 1rem 2rem;
   background: none;
   outline: none;
 }
 
+/* Five holds need this much to stay in one row. */
+.five-holds { --least-width: 69.5rem }
+
 header { grid-column: 1 / -1; display: flex; flex-wrap: wrap; align-items: center; gap: 0.25rem }
 h1 { margin: 0 auto 0 0; color: #fbeecb; font-size: 1.55rem }
 .total { color: var(--wheat) }
 .dock, aside { display: grid; grid-template-columns: minmax(0, 1fr); gap: 0.6rem }
 .dock { align-content: start }
-aside { grid-template-rows: 1fr auto auto }
+
+/* It stretches no further than the window, so that the holds don't push its button off the end. */
+aside { grid-template-rows: 1fr auto auto; align-self: start; min-height: min(100%, 100dvh - 3.8rem) }
+
 .stage { container-type: inline-size; position: relative; display: grid; overflow: hidden; border-radius: 0.75rem }
 
 @media (width < 58rem) {
   main { grid-template-columns: minmax(0, 1fr); padding-inline: 0.5rem }
-  aside { grid-template-columns: repeat(auto-fit, minmax(16rem, 1fr)); grid-template-rows: none }
+  aside { grid-template-columns: repeat(auto-fit, minmax(16rem, 1fr)); grid-template-rows: none; min-height: 0 }
 }
 
 @media (width < 40rem) {

@@ -152,3 +152,13 @@ test "in any window, the gang's buttons have room for their words" {
     }
   }
 }
+
+test "on a laptop, the Empress's holds are in one row, and she can be declared without scrolling" {
+  tab = open_game()
+  tab.resize(1366, 680)
+  load(tab, "Empress", [])
+  holds = tab.bounding_boxes(css(".hold"))
+  expect holds.size == 5 and holds.all(hold => hold.y == holds[0].y and hold.y < 640.0)
+  screen = BoundingBox { x: 0.0, y: 0.0, width: 1366.0, height: 680.0 }
+  expect is_inside(tab.bounding_box(css("#declare")), screen)
+}
