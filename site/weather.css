@@ -30,3 +30,8 @@
   --sun: #e9efff; --sun-position: 300px -340px; --cloud: #7287b430; --paint: #5b4a80;
   --stars: 0.9; --window: #ffd98a; --steel: #7c8ea8; --lettering: #dfe7f7;
 }
+
+.mist {
+  --zenith: #8fa9ad; --horizon: #eef0e2; --haze: #f7f7ee; --hills: #8aa39b; --sea: #4f8b88;
+  --sun: #fffdf0a0; --sun-position: 180px -300px; --cloud: #ffffff80; --paint: #7a5a34;
+}

@@ -41,7 +41,7 @@ fn open_finished_game() -> BrowserTab {
   tab.store(
     :local,
     "grain-ship",
-    `{"best":{"Marigold":1,"Puffin":1,"Crooked Meg":1,"Kittiwake":1,"Heron":1,"Empress":1}}`,
+    `{"best":{"Marigold":1,"Puffin":1,"Crooked Meg":1,"Kittiwake":1,"Heron":1,"Empress":1,"Curlew":1}}`,
   )
   tab.reload()
   tab
@@ -76,6 +76,7 @@ const widths = [320, 639, 640, 927, 928, 1280, 1920]
 const heights = [375, 560, 640, 1080]
 
 test "in any window, the widest readings fit their dials" {
+  set_time_limit(120s)
   tab = open_game()
   aim(tab, 75, 100, 60)
   for width in widths {

@@ -15,7 +15,7 @@ test "one saved best that makes no sense doesn't cost the others, even after the
   tab = open_game()
   tab.store(:local, "grain-ship", `{"best":{"Puffin":3,"Heron":7,"Empress":2}}`)
   tab.reload()
-  expect shown_total(tab) == "★ 5/18"
+  expect shown_total(tab) == "★ 5/21"
   win_marigold(tab)
   expect tab.stored(:local, "grain-ship") == `{"best":{"Puffin":3,"Empress":2,"Marigold":3}}`
 }
@@ -26,7 +26,7 @@ test "stars outlast another tab's save in the same instant" {
   win_marigold(tab)
   tab.store(:local, "grain-ship", `{"best":{"Heron":2}}`)
   tab.reload()
-  expect shown_total(tab) == "★ 5/18"
+  expect shown_total(tab) == "★ 5/21"
 }
 
 // A crash puts back an older text or none, and another tab or another version may leave any.
@@ -37,9 +37,9 @@ test "whatever becomes of the list of bests, a ship keeps the most stars that sh
   for text in [none, some(""), `{"best":{"Mari`, `{"best":{}}`, `{"best":{"Marigold":1}}`] {
     for is_heard in [true, false] {
       tab.store(:local, "grain-ship", text, is_heard: is_heard)
-      expect shown_total(tab) == "★ 3/18"
+      expect shown_total(tab) == "★ 3/21"
       tab.reload()
-      expect shown_total(tab) == "★ 3/18"
+      expect shown_total(tab) == "★ 3/21"
     }
   }
 
@@ -50,7 +50,7 @@ test "whatever becomes of the list of bests, a ship keeps the most stars that sh
   win_marigold(tab)
   expect tab.count(css(".earned")) == 2
   tab.reload()
-  expect shown_total(tab) == "★ 3/18" and tab.is_visible("Deliver 1,340 measures")
+  expect shown_total(tab) == "★ 3/21" and tab.is_visible("Deliver 1,340 measures")
 }
 
 test "a tab that's already open hears of an award, and passes over one that it can't read" {
@@ -58,7 +58,7 @@ test "a tab that's already open hears of an award, and passes over one that it c
   idle_tab.store(:unsent, "grain-ship-award/Heron/3", `{"ship_name":"Heron","stars":7}`)
   win_marigold(playing_tab)
   idle_tab.store(:local, "grain-ship", none)
-  expect shown_total(idle_tab) == "★ 3/18"
+  expect shown_total(idle_tab) == "★ 3/21"
   expect idle_tab.stored(:unsent, "grain-ship-award/Marigold/3")
     == `{"ship_name":"Marigold","stars":3}`
 }

@@ -104,7 +104,7 @@ test "a ship that capsizes with her order aboard earns nothing, and spills it al
   tab.click("Declare her ready")
   wait(25s)
   expect tab.is_visible("She capsized") and tab.count(css(".earned")) == 0
-  expect tally(tab) == ["0", "1,260", "740"] and tab.is_visible("★ 0/18")
+  expect tally(tab) == ["0", "1,260", "740"] and tab.is_visible("★ 0/21")
 }
 
 test "the shares show which hold cost the Puffin a star" {

@@ -1,5 +1,5 @@
-.roster { width: 46rem }
-.ships { display: grid; grid-template-columns: repeat(auto-fit, minmax(max(8.5rem, 28%), 1fr)); gap: 0.75rem }
+.roster { width: 52rem }
+.ships { display: grid; grid-template-columns: repeat(auto-fit, minmax(max(8.5rem, 22%), 1fr)); gap: 0.75rem }
 
 .ships button {
   display: grid;

@@ -1,5 +1,5 @@
 import test_tabs { BrowserTab, css, wait }
-import ../playing { load_marigold, numbers, open_game, pour, tally }
+import ../playing { load_marigold, numbers, open_game, pour, shares, tally, work }
 
 with test_tabs
 
@@ -18,7 +18,7 @@ test "stars are kept, and a worse try doesn't take them away" {
   load_marigold(tab)
   sail(tab)
   tab.click("Next ship")
-  expect tab.is_visible("Deliver 1,340 measures") and tab.is_visible("★ 3/18")
+  expect tab.is_visible("Deliver 1,340 measures") and tab.is_visible("★ 3/21")
   tab.reload()
   expect tab.is_visible("Deliver 1,340 measures")
 
@@ -26,7 +26,7 @@ test "stars are kept, and a worse try doesn't take them away" {
   pour(tab, 45, 100, 11)
   load_marigold(tab)
   sail(tab)
-  expect tab.count(css(".earned")) == 2 and tab.is_visible("★ 3/18")
+  expect tab.count(css(".earned")) == 2 and tab.is_visible("★ 3/21")
 }
 
 test "two tabs that sail at once keep each other's stars" {
@@ -39,19 +39,19 @@ test "two tabs that sail at once keep each other's stars" {
 
   first.click("Declare her ready")
   sail(second)
-  expect first.is_visible("★ 6/18") and second.is_visible("★ 6/18")
+  expect first.is_visible("★ 6/21") and second.is_visible("★ 6/21")
 
   // This is what the list holds if the second tab saved it without seeing the first one's stars.
   first.store(:local, "grain-ship", `{"best":{"Crooked Meg":3}}`)
   first.reload()
-  expect first.is_visible("★ 6/18") and first.stored_keys(:unsent).size == 2
+  expect first.is_visible("★ 6/21") and first.stored_keys(:unsent).size == 2
 }
 
 test "stars from an earlier visit are read, and a better try raises just its own ship's" {
   tab = open_game()
   tab.store(:local, "grain-ship", `{"best":{"Marigold":1,"Heron":2}}`)
   tab.reload()
-  expect tab.is_visible("★ 3/18")
+  expect tab.is_visible("★ 3/21")
   choose(tab, "Marigold, 1 star")
   load_marigold(tab)
   sail(tab)
@@ -60,7 +60,7 @@ test "stars from an earlier visit are read, and a better try raises just its own
 
 test "giving up at sea earns nothing, but arriving while the question is open does" {
   tab = open_game()
-  for (pause, total) in [(5s, "★ 0/18"), (25s, "★ 3/18")] {
+  for (pause, total) in [(5s, "★ 0/21"), (25s, "★ 3/21")] {
     load_marigold(tab)
     tab.click("Declare her ready")
     tab.click("Start over")
@@ -75,7 +75,7 @@ test "saved stars that make no sense are ignored" {
   tab = open_game()
   tab.store(:local, "grain-ship", `{"best": {"Marigold": 7}}`)
   tab.reload()
-  expect tab.is_visible("★ 0/18")
+  expect tab.is_visible("★ 0/21")
   choose(tab, "Marigold, 0 stars")
 }
 
@@ -105,4 +105,20 @@ test "the wind that's shown is the one that the next burst meets" {
 
   // The sock hangs down, so a clockwise turn swings it to the left.
   expect numbers(tab, ".sock", "style") == [50.0]
+}
+
+test "a player who has finished the six ships keeps their stars, and can win the Curlew's" {
+  tab = open_game()
+  tab.store(
+    :local,
+    "grain-ship",
+    `{"best":{"Marigold":3,"Puffin":3,"Crooked Meg":3,"Kittiwake":3,"Heron":3,"Empress":3}}`,
+  )
+  tab.reload()
+  expect tab.texts(css(".ship-name")) == ["Curlew"] and tab.is_visible("★ 18/21")
+  for (force, tenths) in [(16, 31), (61, 45), (16, 31), (58, 45)] { pour(tab, 45, force, tenths) }
+  work(tab, ["Strap hold 1", "Trim hold 3"])
+  sail(tab)
+  expect shares(tab)[..2] == ["0", "0"] and tab.count(css(".earned")) == 3
+  expect tab.is_visible("The whole fleet has sailed, for 21 stars.") and tab.is_visible("★ 21/21")
 }

@@ -3,7 +3,7 @@ import ./job { Goals, Job }
 import ./ship { Fitting, Ship, Weight, lay_out }
 import ./vector { at }
 
-pub const jobs: List<Job> = [marigold, puffin, crooked_meg, kittiwake, heron, empress]
+pub const jobs: List<Job> = [marigold, puffin, crooked_meg, kittiwake, heron, empress, curlew]
 
 const marigold = Job {
   name: "Marigold",
@@ -116,4 +116,23 @@ const empress = Job {
   winds: [-4, 5, 8, -6, 3, 7],
   swell_height: 3.6,
   goals: Goals { order: 2200, shifted: 50, bursts: 9, spilled: 120 },
+}
+
+// She only balances with her first and last holds both slack, and the last is too wide to strap.
+const curlew = Job {
+  name: "Curlew",
+  briefing: "Her order only balances with both big holds slack, and there aren't the hours to strap them both. Strap what you can, and trim what you can't.",
+  weather: :mist,
+  ship: Ship {
+    beam: 18.0,
+    depth: 5.6,
+    bilge_radius: 2.0,
+    load_mark: 3.85,
+    empty: Weight { amount: 33.0, center: at(0.0, 3.5) },
+    holds: lay_out([(10, 6), (4, 4), (18, 4)]),
+  },
+  supply: 2200,
+  lean_limit: 1.5,
+  swell_height: 2.4,
+  goals: Goals { order: 1500, shifted: 60, bursts: 7, spilled: 60 },
 }

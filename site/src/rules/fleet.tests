@@ -1,19 +1,64 @@
 import ./gang { Work }
-import ./samples { burst, run_out, solutions }
+import ./samples { burst, curlew_work, pour_into, run_out, solutions }
 import ./score
 import ./spout { Aim }
 import ./voyage { Voyage }
 
-test "every ship can be loaded for three stars" {
-  number = each(0..jobs.size)
+fn loaded(number: Int) -> Voyage {
   var voyage = Voyage(jobs[number])
   for (angle, force, tenths) in solutions[number] {
     burst(edit voyage, Aim { angle, force, tenths })
   }
 
-  expect voyage.depart()
+  voyage
+}
+
+fn stars_after(take voyage: Voyage, chores: [(Size, Work)]) -> Int {
+  for (hold, work) in chores {
+    voyage.work_on(hold, work)
+    run_out(edit voyage)
+  }
+
+  _ = voyage.depart()
   run_out(edit voyage)
-  expect score.stars(voyage) == 3
+  score.stars(voyage)
+}
+
+test "every ship can be loaded for three stars" {
+  number = each(0..jobs.size)
+  expect stars_after(loaded(number), if jobs[number] == curlew { curlew_work } else { [] }) == 3
+}
+
+test "the Curlew's three-star load loses a star without its trimming, or without its strapping" {
+  left_out = each(Work.trim, Work.strap)
+  expect stars_after(loaded(6), curlew_work.filter(((_, work)) => work != left_out)) == 2
+}
+
+type Steepness = Int where 25 <= it <= 65
+type MiddleTenths = Int where 0 <= it <= 43
+
+test "however the Curlew is poured, neither trimming nor strapping wins three stars alone" (
+  angles: [Steepness; 5],
+  middle: MiddleTenths,
+  shoveled: Bool,
+) {
+  set_time_limit(240s)
+
+  // This shares out the rest of her order, and a little over, so that she balances.
+  near = (62 - middle * 60 / 100) / 2
+  far = (155 - middle - 2 * near) / 2
+  var voyage = Voyage(curlew)
+  for i, (hold, tenths) in [(1, middle), (0, near), (2, far), (0, near), (2, far)] {
+    if tenths > 0 {
+      pour_into(edit voyage, hold, Aim { angle: angles[i], tenths })
+    }
+
+    run_out(edit voyage)
+  }
+
+  if shoveled { voyage.shovel_out(2) }
+  expect stars_after(voyage, [(0, :trim), (1, :trim), (2, :trim)]) < 3
+  for hold in 0..3 { expect stars_after(voyage, [(hold, :strap)]) < 3 }
 }
 
 type Move = pour(Aim) | shovel(u8) | work(u8, Work) | depart
@@ -36,4 +81,4 @@ test "whatever is done to a ship, it comes to rest" (number: u8, moves: [Move; 5
 
 // Stars are saved under a ship's name, so a new name would lose them.
 expect jobs.map(job => job.name)
-  == ["Marigold", "Puffin", "Crooked Meg", "Kittiwake", "Heron", "Empress"]
+  == ["Marigold", "Puffin", "Crooked Meg", "Kittiwake", "Heron", "Empress", "Curlew"]

@@ -8,7 +8,8 @@ pub type Forecast = arrives | capsizes
 // none unless she has her order aboard, and the harbor master would pass her.
 pub fn of(voyage: Voyage) -> Forecast? {
   spec has_order = voyage.cargo.aboard() >= voyage.job.goals.order
-  claim (result is not none) == (has_order and voyage.phase == :moored and voyage.faults().is_empty())
+  claim (result is not none)
+    == (has_order and voyage.phase == :moored and voyage.faults().is_empty())
 
   if not score.is_met(:deliver, voyage) { return none }
   var trial = copy voyage

@@ -1,7 +1,7 @@
 // A ship to load, and the terms that it's loaded on.
 import ./ship { Ship }
 
-pub type Weather = morning | noon | sunset | gale | dawn | night
+pub type Weather = morning | noon | sunset | gale | dawn | night | mist
 
 // What it takes to earn a job's stars. All but `bursts` are in measures.
 pub data Goals { order: Int, shifted: Int, bursts: Int, spilled: Int }

@@ -1,5 +1,6 @@
 // A ship that's simple enough to work out by hand, for the other tests to share.
 import ./cargo { Cargo }
+import ./gang { Work }
 import ./job { Goals, Job }
 import ./ship { Ship, Weight, lay_out }
 import ./spout { Aim, Angle, Force, Tenths }
@@ -70,7 +71,7 @@ pub fn pour_into(edit voyage: Voyage, hold: Int, aim: Aim) {
   while voyage.phase == :pouring { voyage.advance() }
 }
 
-// A way to earn three stars on each of the fleet's ships.
+// The bursts that earn three stars on each of the fleet's ships.
 pub const solutions: List<List<(Angle, Force, Tenths)>> = [
   [(30, 15, 40), (30, 58, 40), (30, 36, 40)],
   [(40, 20, 34), (35, 63, 34), (30, 63, 34), (45, 23, 34)],
@@ -78,4 +79,8 @@ pub const solutions: List<List<(Angle, Force, Tenths)>> = [
   [(30, 26, 45), (65, 64, 45), (30, 29, 45), (40, 49, 45)],
   [(30, 14, 14), (30, 66, 21), (30, 15, 15), (30, 64, 22), (30, 17, 14)],
   [(30, 47, 47), (45, 72, 33), (50, 1, 59), (30, 80, 34), (30, 36, 48)],
+  [(45, 16, 31), (45, 61, 45), (45, 16, 31), (45, 58, 45)],
 ]
+
+// The Curlew needs this after her bursts. The others need no work.
+pub const curlew_work: List<(Size, Work)> = [(0, :strap), (2, :trim)]

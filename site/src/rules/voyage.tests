@@ -246,3 +246,31 @@ test "a ship has stopped rolling by the time that she arrives" {
   expect hydrostatics.lever(box_ship, voyage.cargo, voyage.pose.lean - 0.05) > 0.0
   expect hydrostatics.lever(box_ship, voyage.cargo, voyage.pose.lean + 0.05) < 0.0
 }
+
+fn can_deliver(loads: [Int], job: Job) -> Bool {
+  var voyage = laden(loads, job: job)
+  voyage.cargo.aboard() >= job.goals.order and voyage.depart()
+}
+
+// The silo would run out before her big holds were both full, so this one has more.
+const well_supplied_curlew = Job { ..fleet.jobs[6], supply: 3200 }
+
+test "the Curlew's order can't pass with either of her big holds full or empty" {
+  set_time_limit(120s)
+  capacities = well_supplied_curlew.ship.capacities().map(columns => columns.sum(n => Int(n)))
+  (fixed, other) = each((0, 2), (2, 0))
+  var loads = [0, 0, 0]
+  loads[fixed] = each(0, 1) * capacities[fixed]
+  for eighths in 0..=8 {
+    for quarters in 0..=4 {
+      loads[other] = capacities[other] * eighths / 8
+      loads[1] = capacities[1] * quarters / 4
+      expect not can_deliver(loads, well_supplied_curlew)
+    }
+  }
+}
+
+test "it passes with both slack, and they would take 14 hours to strap" {
+  expect can_deliver([600, 0, 910], well_supplied_curlew)
+  expect Voyage(fleet.jobs[6]).cargo.piles.map(pile => gang.price(:strap, pile)) == [5, 2, 9]
+}
