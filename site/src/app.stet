@@ -33,7 +33,11 @@ type Popup = roster | logbook | help
 var popup: Popup? = none
 
 view Page() {
-  <main class="dark" class.five-holds={harbor.job.ship.holds.size >= 5} on.keydown={keys.press(event)}>
+  <main
+    class="dark"
+    class.five-holds={harbor.job.ship.holds.size >= 5}
+    on.keydown={keys.press(event)}
+  >
     <header>
       <h1>"Pour the Grain Ship"</h1>
       <button id="fleet" class="ghost" on.click={@popup = :roster}>

@@ -55,7 +55,9 @@ pub const short_load = [(30, 14, 14), (30, 66, 21), (40, 20, 11), (40, 42, 24), 
 pub const tight_load = [(30, 14, 14), (30, 66, 21), (30, 15, 15), (30, 64, 22), (30, 17, 14)]
 
 // These leave 420, 90 and 400. She capsizes unless the gang works on her.
-pub const slack_load = [(30, 14, 14), (30, 66, 21), (30, 15, 15), (30, 64, 19), (30, 17, 13), (30, 38, 9)]
+pub const slack_load = [
+  (30, 14, 14), (30, 66, 21), (30, 15, 15), (30, 64, 19), (30, 17, 13), (30, 38, 9),
+]
 
 // These leave 636, 80 and 634 in the Puffin's holds.
 pub const puffin_load = [(40, 20, 34), (35, 63, 34), (30, 63, 30), (45, 23, 30), (35, 39, 8)]

@@ -99,7 +99,9 @@ pub fn Pile.trim(edit self) {
   if @is_level() { return }
   measures = @measures()
   self = @emptied()
-  for _ in 0..measures {
+  for laid in 0..measures {
+    invariant @is_level() and @count() == laid
+
     lowest = @lowest_with_room() else panic("the grain doesn't fit the hold that it came from")
     @columns[lowest].level += 1
   }
@@ -107,8 +109,20 @@ pub fn Pile.trim(edit self) {
 
 // Of those that are equally low, this is the nearest to the middle.
 fn Pile.lowest_with_room(self) -> Int? {
+  claim if result is some(found) {
+    0 <= found < @columns.size
+      and @columns[found].level < @columns[found].capacity
+      and every column in @columns {
+        column.level == column.capacity or @columns[found].level <= column.level
+      }
+  }
+
   var lowest: Int? = none
   for i, column in @columns {
+    invariant every seen in @columns[..i] {
+      seen.level == seen.capacity or (lowest is some(best) and @columns[best].level <= seen.level)
+    }
+
     if column.level == column.capacity { continue }
     if lowest is some(best) {
       if @columns[best].level < column.level { continue }

@@ -11,7 +11,10 @@ pub view Bridge(ship: Ship, name: Str) {
 
   <g transform={paths.moved_to(at(0.0, ship.depth))}>
     <g class="bridge">
-      <path class="rigging" d="M{px(-ship.beam / 2.0) + 6.0} 0L0-130L{px(ship.beam / 2.0) - 6.0} 0"/>
+      <path
+        class="rigging"
+        d="M{px(-ship.beam / 2.0) + 6.0} 0L0-130L{px(ship.beam / 2.0) - 6.0} 0"
+      />
       <path d="M-104 0v-44h-8v-5h46v-30h-7v-5h71v-78h4v78h71v5h-7v30h46v5h-8v44z"/>
       for i in -2..=2 {
         <rect class="window" x={i * 24 - 9} y="-73" width="18" height="15" rx="2"/>
@@ -112,7 +115,10 @@ pub view Straps(ship: Ship, hold: Hold, pile: Pile) {
 
   <g class="straps">
     if @peak > ship.ceiling() {
-      <path class="tarpaulin" d={paths.box(hold.hatch_left(), ship.ceiling(), hold.hatch_right(), @peak)}/>
+      <path
+        class="tarpaulin"
+        d={paths.box(hold.hatch_left(), ship.ceiling(), hold.hatch_right(), @peak)}
+      />
     }
     <path class="tarpaulin" d={paths.polygon(@top + @hem.reversed())}/>
     for column in 1..hold.columns by columns_per_meter {
