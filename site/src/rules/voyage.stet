@@ -199,6 +199,9 @@ pub fn Voyage.shovel_out(edit self, hold: Size) {
   if not @can_shovel(hold) { return }
   hatch = @pose.to_world(at(@job.ship.holds[hold].middle(), @job.ship.hatch_top()))
   for i in 0..shovelful {
+    invariant not @cargo.piles[hold].is_strapped
+    invariant @cargo.differs_by(old @cargo, hold, -min(i, (old @cargo).piles[hold].count()))
+
     if @cargo.shovel_out(hold) { @spray.bounce(hatch, i, drift: 3.0.copysign(hatch.x)) }
   }
 
