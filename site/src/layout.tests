@@ -163,3 +163,11 @@ test "on a laptop, the Empress's holds are in one row, and she can be declared w
   screen = BoundingBox { x: 0.0, y: 0.0, width: 1366.0, height: 680.0 }
   expect is_inside(tab.bounding_box(css("#declare")), screen)
 }
+
+test "on a phone, the help opens at its top" {
+  tab = open_game()
+  tab.resize(390, 800)
+  tab.click("How to play")
+  wait(1s)
+  expect is_inside(tab.bounding_box(css(".help h2")), tab.bounding_box(css(".help")))
+}

@@ -7,7 +7,8 @@ import ../rules/spout { measures_per_second }
 
 pub view Help(on.close) {
   <dialog.Dialog class="help" aria-label="How to play" on.close={on.close()}>
-    <h2>"How to play"</h2>
+    // The focus would otherwise go to Close, and scroll a small screen to the end.
+    <h2 tabindex="-1" autofocus>"How to play"</h2>
     <ol>
       <li>
         <b>"Aim, and pour. "</b>
