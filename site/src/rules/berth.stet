@@ -1,6 +1,6 @@
 // The voyage in hand, its forecast, and the harbor master's last word on it.
 import ./forecast { Forecast }
-import ./gang { Work }
+import ./gang { Work, hours_per_trim }
 import ./job { Job }
 import ./spout { Aim }
 import ./voyage { Voyage }
@@ -9,6 +9,8 @@ pub type Berth {
   pub readonly voyage: Voyage,
   pub readonly forecast: Forecast?,
   pub readonly is_refused: Bool = false,
+  // She has been trimmed to sail, and will be declared ready as soon as she lies still.
+  pub readonly is_casting_off: Bool = false,
 }
   // A refusal is only ever of a ship that's lying at the quay with a fault.
   claim if @is_refused { @voyage.phase == :moored and not @voyage.faults().is_empty() }
@@ -60,6 +62,13 @@ pub fn Berth.advance(edit self) {
 
   was_settling = @voyage.phase == :settling
   @voyage.advance()
+
+  // The trims may have changed her lean, so she still has to pass. She gets just the one answer.
+  if @is_casting_off and @voyage.phase != :settling {
+    @is_casting_off = false
+    if @voyage.phase == :moored { @is_refused = not @voyage.depart() }
+  }
+
   if was_settling and @voyage.phase == :moored { @forecast = forecast.of(@voyage) }
 }
 
@@ -68,6 +77,7 @@ pub fn Berth.pour(edit self) {
 
   if @voyage.can_pour() {
     @is_refused = false
+    @is_casting_off = false
     @forecast = none
   }
 
@@ -77,6 +87,7 @@ pub fn Berth.pour(edit self) {
 pub fn Berth.shovel_out(edit self, hold: Size) {
   if @voyage.can_shovel(hold) {
     @is_refused = false
+    @is_casting_off = false
     @forecast = none
   }
 
@@ -86,6 +97,7 @@ pub fn Berth.shovel_out(edit self, hold: Size) {
 pub fn Berth.work_on(edit self, hold: Size, work: Work) {
   if @voyage.obstacle(work, hold) is none {
     @is_refused = false
+    @is_casting_off = false
     @forecast = none
   }
 
@@ -102,4 +114,23 @@ pub fn Berth.declare_ready(edit self) {
 
   if @voyage.phase == :moored { @is_refused = not @voyage.depart() }
   if @voyage.has_sailed() { @forecast = none }
+}
+
+// There are none unless she could sail with her order, which is just when she has a forecast.
+fn Berth.holds_to_trim(self) -> List<Size> {
+  if @forecast is none { [] } else { @voyage.gang.holds_to_trim(@voyage.cargo.piles) }
+}
+
+// In hours. Returns none if `trim_and_sail` would do nothing.
+pub fn Berth.price_to_trim_and_sail(self) -> Int? {
+  holds = @holds_to_trim()
+  if holds.is_empty() { none } else { holds.size * hours_per_trim }
+}
+
+pub fn Berth.trim_and_sail(edit self) {
+  holds = @holds_to_trim()
+  if holds.is_empty() { return }
+  for hold in holds { @voyage.work_on(hold, :trim) }
+  @forecast = none
+  @is_casting_off = true
 }

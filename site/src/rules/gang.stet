@@ -2,6 +2,7 @@
 import ./pile { Pile, columns_per_meter }
 
 pub const hours_per_load = 6
+pub const hours_per_trim = 1
 
 pub type Work = trim | strap | cut_straps
 
@@ -30,7 +31,7 @@ pub fn price(work: Work, pile: Pile) -> Size {
   }
 
   match work {
-    :trim => 1
+    :trim => hours_per_trim
     :strap => pile.columns.size.ceil_div(columns_per_meter)
     :cut_straps => 0
   }
@@ -43,6 +44,18 @@ pub fn Gang.obstacle(self, work: Work, pile: Pile) -> Obstacle? {
   if work == :trim and pile.is_level() { return :level }
   if price(work, pile) > @hours_left { return :too_few_hours }
   none
+}
+
+// All that there are the hours for, widest first, and of equal widths the lower number first.
+pub fn Gang.holds_to_trim(self, piles: [Pile]) -> List<Size> {
+  var holds = List<Size>()
+  for hold, pile in piles {
+    if @obstacle(:trim, pile) is none { holds.push(hold) }
+  }
+
+  holds.sort_by(hold => (-piles[hold].columns.size, hold))
+  holds.truncate(@hours_left / hours_per_trim)
+  holds
 }
 
 pub fn Gang.charge(edit self, chore: Chore) {
