@@ -18,6 +18,8 @@ var berth = Berth(fleet.jobs[@job_number])
 pub live voyage = @berth.voyage
 pub live forecast = @berth.forecast
 pub live is_refused = @berth.is_refused
+pub live is_casting_off = @berth.is_casting_off
+pub live price_to_trim_and_sail = @berth.price_to_trim_and_sail()
 pub live job = @voyage.job
 pub live phase = @voyage.phase
 pub live cargo = @voyage.cargo
@@ -54,6 +56,12 @@ pub action declare_ready() {
   @berth.declare_ready()
 
   // On a phone, the button is a long way below the picture that shows the answer.
+  Window.scroll_into_view("stage")
+}
+
+pub fn trim_and_sail() {
+  if @price_to_trim_and_sail is none { return }
+  @berth.trim_and_sail()
   Window.scroll_into_view("stage")
 }
 

@@ -2,7 +2,7 @@
 import widgets/shortcuts { Command }
 import ./harbor
 
-pub type Action = turn(Int) | push(Int) | lengthen(Int) | pour | declare_ready
+pub type Action = turn(Int) | push(Int) | lengthen(Int) | pour | declare_ready | trim_and_sail
 
 pub const commands: List<Command<Action>> = [
   Command { id: :turn(1), label: "Raise the spout", keys: "up" },
@@ -13,6 +13,7 @@ pub const commands: List<Command<Action>> = [
   Command { id: :lengthen(-1), label: "Shorter burst", keys: "s" },
   Command { id: :pour, label: "Pour", keys: "p" },
   Command { id: :declare_ready, label: "Declare her ready", keys: "r" },
+  Command { id: :trim_and_sail, label: "Trim and sail", keys: "t" },
 ]
 
 var listener = shortcuts.Listener()
@@ -26,5 +27,7 @@ pub fn press(event: KeyEvent) {
     // A key that's held down mustn't empty the silo.
     :pour => if not event.repeat { harbor.pour() }
     :declare_ready => harbor.declare_ready()
+    // Nor must it bring back a sailing that was called off.
+    :trim_and_sail => if not event.repeat { harbor.trim_and_sail() }
   }
 }

@@ -38,6 +38,8 @@ test "the help explains the gang, and lists the keys" {
   tab = open_game()
   tab.click("How to play")
   expect tab.is_visible("Raise the spout") and tab.has_text(css(".help"), "6 hours for each load")
+  expect tab.texts(css(".help dt")).last() == "Trim and sail"
+  expect tab.texts(css(".help dd")).last() == "T"
   tab.press("escape")
   expect not tab.is_visible("Raise the spout")
 }
@@ -56,7 +58,7 @@ test "every control that Tab reaches keeps the focus through a burst" {
   for force in [15, 58, 36] { pour(tab, 30, force, 1) }
   tab.focus(css("#fleet"))
   var names = List<Text>()
-  while names.last() != "Declare her ready" {
+  while names.last() != "Trim and sail" {
     name = tab.name_of(css(":focus"))
     tab.press("p")
     expect tab.is_visible("Pouring…")
@@ -66,7 +68,7 @@ test "every control that Tab reaches keeps the focus through a burst" {
     tab.press("tab")
   }
 
-  expect ["Angle", "Pour 10", "Shovel out hold 3"].all(name => names.has(name))
+  expect ["Angle", "Pour 10", "Shovel out hold 3", "Declare her ready"].all(name => names.has(name))
 }
 
 test "a shovel keeps the focus when it has emptied its hold" {

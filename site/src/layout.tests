@@ -154,6 +154,37 @@ test "in any window, the gang's buttons have room for their words" {
   }
 }
 
+test "in any window, Trim and sail is beside Declare her ready, and both have room for their words" {
+  set_time_limit(120s)
+  tab = open_game()
+  load_marigold(tab)
+  for label in ["Trim and sail 3 h", "Casting off…"] {
+    // At 540 the harbor master's panel is at its narrowest.
+    for width in widths[..] + [540] {
+      tab.resize(width, 800)
+      (declare, trim) = (tab.bounding_box(css("#declare")), tab.bounding_box(label))
+      expect declare.y == trim.y and declare.x + declare.width < trim.x and trim.height < 45.0
+      for part in ["#declare", "#trim-and-sail", "html"] {
+        expect not tab.overflows_horizontally(css(part))
+      }
+    }
+
+    tab.press("t")
+  }
+}
+
+test "on a phone, Trim and sail scrolls to the picture, unless it's dimmed" {
+  tab = open_game()
+  tab.resize(360, 600)
+  tab.press_in("Trim and sail", "enter")
+  expect tab.bounding_box(css(".stage")).y < 0.0
+  load_marigold(tab)
+  tab.click("Trim and sail 3 h")
+
+  // A page scrolls by whole pixels.
+  expect tab.bounding_box(css(".stage")).y.round() == 0.0
+}
+
 test "on a laptop, the Empress's holds are in one row, and she can be declared without scrolling" {
   tab = open_game()
   tab.resize(1366, 680)

@@ -62,11 +62,22 @@ pub const slack_load = [
 // These leave 636, 80 and 634 in the Puffin's holds.
 pub const puffin_load = [(40, 20, 34), (35, 63, 34), (30, 63, 30), (45, 23, 30), (35, 39, 8)]
 
+// These leave 1,520 in the Curlew's first and last holds.
+pub const curlew_load = [(45, 16, 31), (45, 61, 45), (45, 16, 31), (45, 58, 45)]
+
 // The measures that are aboard, spilled and ashore.
 pub fn tally(tab: BrowserTab) -> List<Text> { tab.texts(css(".tally dd")) }
 pub fn survey(tab: BrowserTab) -> List<Text> { tab.texts(css(".survey dd")) }
 pub fn shares(tab: BrowserTab) -> List<Text> { tab.texts(css(".shares dd")) }
 pub fn dials(tab: BrowserTab) -> List<Text> { tab.texts(css(".reading")) }
+pub fn hours(tab: BrowserTab) -> Text { tab.texts(css(".hours")).join("") }
+pub fn loads(tab: BrowserTab) -> List<Text> { tab.texts(css(".stowed")) }
+pub fn advice(tab: BrowserTab) -> Text { tab.texts(css(".advice")).join("") }
+
+// The ticket allows 5 measures or 0.3° either way.
+pub fn number_in(text: Str) -> F64 {
+  text.replace("°", "").cut(' ').0.to_float() else panic("no number")
+}
 
 // The numbers in an attribute, such as a path or a transform.
 pub fn numbers(tab: BrowserTab, selector: Str, attribute: Str) -> List<F64> {

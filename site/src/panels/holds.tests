@@ -1,7 +1,7 @@
 import test_tabs { BrowserTab, css, wait }
 import ../playing {
-  aim, load, load_heron, load_marigold, loose_load, numbers, open_game, pour, puffin_load, shares,
-  slack_load, survey, tally, tight_load, work,
+  advice, aim, hours, load, load_heron, load_marigold, loads, loose_load, number_in, numbers,
+  open_game, pour, puffin_load, shares, slack_load, survey, tally, tight_load, work,
 }
 
 with test_tabs
@@ -42,10 +42,6 @@ test "each hold shows what it has, in figures and in the picture" {
   expect tab.texts(css(".stowed")) == ["100", "679", "0"]
 }
 
-fn hours(tab: BrowserTab) -> Text { tab.texts(css(".hours")).join("") }
-fn loads(tab: BrowserTab) -> List<Text> { tab.texts(css(".stowed")) }
-fn advice(tab: BrowserTab) -> Text { tab.texts(css(".advice")).join("") }
-
 // What each hold's two buttons say under their names.
 fn reasons(tab: BrowserTab) -> List<Text> { tab.texts(css(".why")) }
 
@@ -54,11 +50,6 @@ fn sail(tab: BrowserTab) -> List<Text> {
   tab.click("Declare her ready")
   wait(25s)
   tab.texts(css(".result"))
-}
-
-// The ticket allows 5 measures or 0.3° either way.
-fn number_in(text: Str) -> F64 {
-  text.replace("°", "").cut(' ').0.to_float() else panic("no number")
 }
 
 // A press with the keyboard reaches a button's handler even when it's dimmed.

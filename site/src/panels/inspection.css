@@ -12,7 +12,10 @@ dd { margin: 0; font-size: 1.1rem; font-weight: 700; line-height: 1.2; font-vari
 .fault dd { color: var(--bad) }
 .fault dd::after { content: " ✕" }
 
-button { width: 100%; min-height: 2.4rem; margin-top: 0.55rem; font-weight: 700 }
+.departure { display: grid; grid-template-columns: 5fr 4fr; gap: 0.4rem; margin-top: 0.55rem }
+button { min-width: 0; min-height: 2.4rem; padding: 0 0.35rem; font-weight: 700; line-height: 1.1; white-space: normal }
+.total-price { color: var(--wheat); white-space: nowrap }
+.casting-off { background: var(--well); color: var(--wheat); opacity: 1 }
 
 .refusal {
   position: absolute;

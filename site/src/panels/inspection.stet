@@ -1,4 +1,4 @@
-// The harbor master's two readings, and the button that asks for leave to sail.
+// The harbor master's two readings, and the buttons that ask for leave to sail.
 import icons { Icon }
 import ../harbor
 import ../rules/survey { Fault }
@@ -30,21 +30,40 @@ pub view Inspection() {
         />
       </dl>
     </div>
-    <button
-      id="declare"
-      class.primary={harbor.forecast == :arrives}
-      aria-disabled={harbor.phase != :moored}
-      on.click={harbor.declare_ready()}
-    >
-      <Icon name={icons.anchor}/>
-      match harbor.phase {
-        :moored => "Declare her ready"
-        :pouring | :settling => "Wait for her to settle"
-        :at_sea | :arrived => "She has sailed"
-        :sinking | :lost => "She is lost"
-      }
-    </button>
+    <div class="departure">
+      <button
+        id="declare"
+        class.primary={harbor.forecast == :arrives}
+        aria-disabled={harbor.phase != :moored}
+        on.click={harbor.declare_ready()}
+      >
+        <Icon name={icons.anchor}/>
+        match harbor.phase {
+          :moored => "Declare her ready"
+          :pouring | :settling => "Wait for her to settle"
+          :at_sea | :arrived => "She has sailed"
+          :sinking | :lost => "She is lost"
+        }
+      </button>
+      <TrimAndSail/>
+    </div>
   </section>
+}
+
+view TrimAndSail() {
+  <button
+    id="trim-and-sail"
+    class.casting-off={harbor.is_casting_off}
+    aria-disabled={harbor.price_to_trim_and_sail is none}
+    on.click={harbor.trim_and_sail()}
+  >
+    <span>
+      if harbor.is_casting_off { "Casting off…" } else { "Trim and sail" }
+      if harbor.price_to_trim_and_sail is some(hours) {
+        " " <span class="total-price">"{hours} h"</span>
+      }
+    </span>
+  </button>
 }
 
 // A mark's height means nothing on a swell, or on a ship that's going down.

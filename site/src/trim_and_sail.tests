@@ -1,0 +1,212 @@
+// Plays the button that trims her and sails, from the press to the result.
+import test_tabs { BrowserTab, css, wait }
+import ./playing {
+  advice, aim, curlew_load, hours, load, load_heron, load_marigold, loads, loose_load, number_in,
+  open_game, pour, puffin_load, slack_load, survey, tally, work,
+}
+
+with test_tabs
+
+// The first cell of each line.
+fn logbook(tab: BrowserTab) -> List<Text> {
+  tab.click("Logbook")
+  titles = tab.texts(css(".logbook td:first-child"))
+  tab.click("Close")
+  titles
+}
+
+fn trims(holds: [Int]) -> List<Text> { holds.map(hold => "Trimmed hold {hold}") }
+
+fn expect_result(tab: BrowserTab, hours_left: Str, shifted: F64, stars: Int) {
+  wait(30s)
+  expect hours(tab) == hours_left and tab.count(css(".earned")) == stars
+  expect number_in(tab.texts(css(".result"))[1]).is_near(shifted, 5.0)
+}
+
+fn expect_at_the_quay(tab: BrowserTab) {
+  wait(1m)
+  expect not tab.is_disabled("Declare her ready") and not tab.is_visible("Casting off…")
+}
+
+fn open_curlew() -> BrowserTab {
+  tab = open_game()
+  load(tab, "Curlew", curlew_load)
+  tab
+}
+
+test "one press, of the button or its key, trims the Marigold and sails her" {
+  set_time_limit(120s)
+  uses_key = each(false, true)
+  tab = open_game()
+  load_marigold(tab)
+  expect not tab.is_disabled("Trim and sail 3 h")
+  if uses_key { tab.press("t") } else { tab.click("Trim and sail 3 h") }
+  expect tab.is_disabled("Casting off…") and hours(tab) == "3 hours left"
+  expect tally(tab) == ["1,200", "0", "800"] and loads(tab) == ["400", "400", "400"]
+  expect_result(tab, "3 hours left", shifted: 48.0, stars: 3)
+  expect tally(tab)[0] == "1,200" and tab.has_text(css("#fleet"), "★ 3/21")
+  expect logbook(tab) == ["1", "2", "3"] + trims([1, 2, 3])
+}
+
+test "declaring the Marigold ready still trims nothing" {
+  tab = open_game()
+  load_marigold(tab)
+  tab.click("Declare her ready")
+  wait(30s)
+  expect hours(tab) == "6 hours left" and tab.texts(css(".result"))[1] == "98 shifted"
+}
+
+test "the Curlew's widest hold is trimmed first, and her empty one is left" {
+  set_time_limit(120s)
+  tab = open_curlew()
+  expect loads(tab)[1] == "0"
+  tab.click("Trim and sail 2 h")
+  expect_result(tab, "4 hours left", shifted: 69.0, stars: 2)
+  expect logbook(tab)[4..] == trims([3, 1])
+}
+
+test "a strapped hold is left as it is" {
+  set_time_limit(120s)
+  tab = open_curlew()
+  work(tab, ["Strap hold 1"])
+  tab.click("Trim and sail 1 h")
+  expect_result(tab, "0 hours left", shifted: 52.0, stars: 3)
+  expect logbook(tab)[4..] == ["Strapped hold 1", "Trimmed hold 3"]
+}
+
+test "the last hour goes to the wider of two heaps" {
+  set_time_limit(120s)
+  tab = open_game()
+  load(tab, "Curlew", curlew_load[..1])
+  work(tab, ["Strap hold 1", "Cut straps on hold 1"])
+  for (angle, force, tenths) in curlew_load[1..] { pour(tab, angle, force, tenths) }
+  expect hours(tab) == "1 hour left"
+  expect not tab.is_disabled("Trim hold 1") and not tab.is_disabled("Trim hold 3")
+  tab.click("Trim and sail 1 h")
+  expect_result(tab, "0 hours left", shifted: 108.0, stars: 2)
+  expect logbook(tab)[6..] == trims([3])
+}
+
+test "of two holds that are equally wide, the last hour goes to the lower number" {
+  set_time_limit(120s)
+  tab = open_game()
+  load(tab, "Puffin", puffin_load)
+  work(tab, ["Strap hold 2"])
+  tab.click("Trim and sail 1 h")
+  expect_result(tab, "0 hours left", shifted: 28.0, stars: 3)
+  expect logbook(tab)[6..] == trims([1])
+}
+
+test "a warning of a capsize doesn't stop her" {
+  set_time_limit(120s)
+  tab = open_game()
+  load_heron(tab, slack_load)
+  expect advice(tab).ends_with("would roll her over.")
+  tab.click("Trim and sail 3 h")
+  expect_result(tab, "3 hours left", shifted: 95.0, stars: 0)
+  expect tab.is_visible("She capsized") and logbook(tab)[6..] == trims([2, 1, 3])
+}
+
+test "if the trims leave her leaning, she's refused" {
+  tab = open_game()
+  load_heron(tab, loose_load)
+  tab.click("Trim and sail 3 h")
+  expect_at_the_quay(tab)
+  expect tab.texts(css(".refusal")) == ["Departure refused: she leans past the limit."]
+  expect survey(tab)[0] == "5.9° left" and hours(tab) == "3 hours left"
+}
+
+test "a shovelful calls the sailing off, and the trims stay done" {
+  set_time_limit(120s)
+  tab = open_curlew()
+  tab.click("Trim and sail 2 h")
+  wait(500ms)
+  expect tab.is_visible("Casting off…")
+  tab.click("Shovel out hold 3")
+  expect not tab.is_visible("Casting off…")
+  expect_at_the_quay(tab)
+  expect tally(tab)[..2] == ["1,495", "25"] and hours(tab) == "4 hours left"
+  expect logbook(tab)[4..] == trims([3, 1])
+}
+
+// The first two leave her fit to sail, so nothing else would keep her at the quay.
+test "so does a burst, work or a new load" {
+  buttons: List<Text> = each(["Pour 10"], ["Cut straps on hold 2"], ["Start over", "Give up"])
+  tab = open_game()
+  load_marigold(tab)
+  work(tab, ["Strap hold 2"])
+  aim(tab, 30, 36, 1)
+  tab.click("Trim and sail 2 h")
+  for button in buttons { tab.click(button) }
+  expect_at_the_quay(tab)
+}
+
+test "a T that's held down doesn't bring back a sailing that was called off" {
+  tab = open_game()
+  load_marigold(tab)
+  aim(tab, 30, 36, 10)
+  tab.key_down("t")
+  tab.click("Pour 100")
+  wait(20s)
+  tab.key_repeat("t")
+  expect_at_the_quay(tab)
+  expect not tab.is_disabled("Trim and sail 1 h")
+}
+
+test "aiming doesn't call it off, and nor does a press that does nothing" {
+  tab = open_curlew()
+  tab.click("Trim and sail 2 h")
+  tab.type("Angle", "50")
+  for button in ["Shovel out hold 2", "Trim hold 1", "Casting off…", "Wait for her to settle"] {
+    tab.press_in(button, "enter")
+  }
+
+  for button in ["Start over", "Carry on"] { tab.click(button) }
+  expect tab.value("Angle") == "50" and tab.is_visible("Casting off…")
+  expect_result(tab, "4 hours left", shifted: 69.0, stars: 2)
+}
+
+fn expect_dimmed(tab: BrowserTab) {
+  expect tab.is_disabled("Trim and sail")
+  before = tab.texts(css(".dock, aside"))
+  tab.press_in("Trim and sail", "enter")
+  tab.press("t")
+  expect tab.texts(css(".dock, aside")) == before
+}
+
+test "it's dimmed until her order is aboard, and once there's nothing to trim" {
+  tab = open_game()
+  expect_dimmed(tab)
+  for force in [15, 58] { pour(tab, 30, force, 40) }
+  expect_dimmed(tab)
+  aim(tab, 30, 36, 40)
+  tab.click("Pour 400")
+  wait(1s)
+  expect_dimmed(tab)
+  wait(20s)
+  tab.click("Trim hold 1")
+  expect_dimmed(tab)
+  work(tab, ["Trim hold 2", "Trim hold 3"])
+  expect_dimmed(tab)
+  expect_at_the_quay(tab)
+}
+
+test "it's dimmed at sea and after the result, though she has heaps and hours" {
+  tab = open_game()
+  load_marigold(tab)
+  tab.click("Declare her ready")
+  for pause in [2s, 25s] {
+    wait(pause)
+    expect_dimmed(tab)
+  }
+
+  expect tab.count(css(".report")) == 1
+}
+
+test "it's dimmed while she has a fault" {
+  tab = open_game()
+  load_marigold(tab)
+  pour(tab, 30, 14, 20)
+  expect tab.count(css(".fault")) > 0
+  expect_dimmed(tab)
+}
