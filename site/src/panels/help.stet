@@ -24,9 +24,9 @@ pub view Help(on.close) {
         <b>"Send in the gang. "</b>
         "It has {hours_per_load} hours for each load. Trim levels a hold in an hour, which can change "
         "her lean. Strap takes an hour for each meter of width, and trims it too. Strapped grain "
-        "can't shift, but its hatch is shut to the spout and the shovel. Cutting straps is free, and "
-        "gives no hours back. Trim and sail trims every hold that there's time for, widest first, and "
-        "she casts off once she settles, if she still passes."
+        "can't shift. Its hatch is shut to the spout and the shovel, but she still sinks if it dips at "
+        "the quay. Cutting straps is free, and gives no hours back. Trim and sail trims every hold "
+        "that there's time for, widest first, and she casts off once she settles, if she still passes."
       </li>
       <li>
         <b>"Ride the swell. "</b>

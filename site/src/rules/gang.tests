@@ -98,3 +98,20 @@ test "strapped grain stays put as she sinks, and is then spilled with the rest" 
   expect voyage.phase == :lost and voyage.cargo.aboard() == 0
   expect voyage.cargo.spilled == 2000 - voyage.cargo.ashore
 }
+
+test "a shut hatch doesn't keep out the sea" {
+  var voyage = Voyage(fleet.jobs[4])
+  for (force, tenths) in [(68, 20), (64, 23)] {
+    burst(edit voyage, Aim { angle: 30, force, tenths })
+  }
+
+  voyage.work_on(2, :strap)
+  voyage.set_aim(Aim { angle: 30, force: 48, tenths: 60 })
+  voyage.pour()
+  while voyage.is_moving() and voyage.phase != :sinking { voyage.advance() }
+
+  // Each hatch has two rims, and only the strapped one's outer rim is under.
+  dipped = voyage.job.ship.hatch_rims().map(rim => voyage.pose.to_world(rim).y < 0.0)
+  expect voyage.phase == :sinking and voyage.cargo.piles[2].is_strapped
+  expect dipped == [false, false, false, false, false, true]
+}

@@ -364,7 +364,7 @@ fn Voyage.rock(edit self, steepest_slope: F64) -> Bool {
   @pose.float(@job.ship, weight, water) or is_sliding
 }
 
-// The hatches are open in the harbor, and battened down at sea.
+// The hatches are only battened down at sea. In the harbor, a shut one keeps out grain alone.
 fn Voyage.is_swamped(self) -> Bool {
   claim if @phase is :pouring | :settling { result == is_a_hatch_under(@job.ship, @pose) }
 
