@@ -17,7 +17,8 @@
 .space { fill: #2a211f }
 .coaming { fill: #fff6df; stroke: #101c26 }
 .cover { fill: #5d7a5a; stroke: #101c26 }
-.tarpaulin { fill: #4f8f7c; stroke: #a9d8c5; stroke-width: 1.5; stroke-linejoin: round }
+/* No sea is pink in any weather, and nor is grain. */
+.tarpaulin { fill: #b8508f; stroke: #f3cfe3; stroke-width: 1.5; stroke-linejoin: round }
 .strap { fill: none; stroke: #7a2f16; stroke-width: 4; stroke-linecap: square }
 .stow-line { fill: none; stroke: white; stroke-width: 2; stroke-dasharray: 5 4 }
 .hold-number { fill: #fff6df; font: 700 15px var(--font-sans); text-anchor: middle }
