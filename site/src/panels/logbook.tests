@@ -1,5 +1,5 @@
-import test_tabs { css }
-import ../playing { load_marigold, open_game, pour, work }
+import test_tabs { BrowserTab, css, wait }
+import ../playing { curlew_load, load, load_marigold, open_game, pour, work }
 
 test "the logbook lists each burst with what became of it" with test_tabs {
   tab = open_game()
@@ -46,4 +46,59 @@ test "work is listed in order among the bursts, and only bursts are numbered" wi
       "Trimmed hold 1 | 1 hour",
     ].join(" | ")
   expect tab.bounding_box(css("th:last-child")).x < tab.bounding_box("Close").x
+}
+
+// No cell is cut short or off the screen. A title may run on over the empty cells beside it.
+fn expect_all_in_view(tab: BrowserTab, width: Int, rows: Int) {
+  expect not tab.overflows_horizontally(css(".logbook"))
+  expect not tab.overflows_horizontally(css(".logbook .data-table"))
+  for cell in tab.bounding_boxes(css(".logbook td")) {
+    expect 0.0 <= cell.x <= F64(width) - cell.width
+  }
+
+  for column in 2..=7 {
+    expect not tab.overflows_horizontally(css(".logbook th:nth-child({column})"))
+    for row in 2..=rows + 1 {
+      cell = css(".logbook [aria-rowindex='{row}'] td:nth-child({column})")
+      expect not tab.overflows_horizontally(cell)
+    }
+  }
+}
+
+test "on a phone, every burst and trim shows whole, with no scrolling sideways" with test_tabs {
+  set_time_limit(120s)
+  tab = open_game()
+  tab.resize(390, 800)
+  load(tab, "Curlew", curlew_load)
+  tab.click("Trim and sail 2 h")
+  wait(30s)
+  tab.click("Logbook")
+  wait(1s)
+  rows = tab.texts(css(".logbook td")).filter(text => not text.is_empty()).join(" | ")
+  expect rows
+    == [
+      "1 | 45° | 16% | 3.1 s | Calm | 310 | 0",
+      "2 | 45° | 61% | 4.5 s | Calm | 450 | 0",
+      "3 | 45° | 16% | 3.1 s | Calm | 310 | 0",
+      "4 | 45° | 58% | 4.5 s | Calm | 450 | 0",
+      "Trimmed hold 3 | 1 hour",
+      "Trimmed hold 1 | 1 hour",
+    ].join(" | ")
+  expect_all_in_view(tab, 390, 6)
+}
+
+test "in any window, the widest entries show whole" with test_tabs {
+  set_time_limit(120s)
+  tab = open_game()
+  load(tab, "Kittiwake", [(30, 26, 45)])
+  work(tab, ["Strap hold 2", "Cut straps on hold 2"])
+
+  // The sixth burst meets her strongest wind.
+  for _ in 0..5 { pour(tab, 75, 100, 1) }
+  tab.click("Logbook")
+  for width in [320, 640, 767, 768, 1280] {
+    tab.resize(width, 800)
+    wait(1s)
+    expect_all_in_view(tab, width, 8)
+  }
 }
