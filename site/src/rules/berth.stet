@@ -1,6 +1,6 @@
 // The voyage in hand, its forecast, and the harbor master's last word on it.
 import ./forecast { Forecast }
-import ./gang { Work, hours_per_trim }
+import ./gang { Chore, Work, hours_per_trim, needs_trim }
 import ./job { Job }
 import ./spout { Aim }
 import ./voyage { Voyage }
@@ -14,10 +14,10 @@ pub type Berth {
 }
   // A refusal is only ever of a ship that's lying at the quay with a fault.
   claim if @is_refused { @voyage.phase == :moored and not @voyage.faults().is_empty() }
-  // It comes only when she's declared ready, and stands until she's next loaded, lightened or
-  // worked on.
+  // It comes only when she's declared ready or was casting off, and stands until she's next loaded,
+  // lightened or worked on.
   claim every method except [declare_ready] {
-    @is_refused == (old @is_refused and @voyage.phase == :moored)
+    @is_refused == ((old @is_refused or old @is_casting_off) and @voyage.phase == :moored)
   }
   claim every method {
     if old @is_refused and not @is_refused {
@@ -43,8 +43,29 @@ pub type Berth {
     }
   }
 
+  // She's only casting off while she settles, with her order aboard.
+  claim if @is_casting_off {
+    @voyage.phase == :settling
+      and @voyage.cargo.piles.sum(pile => pile.count()) >= @voyage.job.goals.order
+  }
+  // Only the button begins that, so a sailing that's called off stays off.
+  claim every method except [trim_and_sail] { old @is_casting_off or not @is_casting_off }
+  claim every method except [declare_ready] {
+    old @is_casting_off or @voyage.has_sailed() == old @voyage.has_sailed()
+  }
+  // A burst, a shovelful or any work calls it off, and no other move does.
+  claim every method except [advance] {
+    if old @is_casting_off {
+      @is_casting_off
+        == (@voyage.bursts.size == old @voyage.bursts.size
+          and @voyage.cargo.spilled == old @voyage.cargo.spilled
+          and @voyage.gang.chores.size == old @voyage.gang.chores.size)
+    }
+  }
+
 pub fn Berth.new(job: Job) -> Berth {
-  claim not result.is_refused and result.forecast == forecast.of(result.voyage)
+  claim not result.is_refused and not result.is_casting_off
+  claim result.forecast == forecast.of(result.voyage)
 
   voyage = Voyage(job)
   Berth { voyage, forecast: forecast.of(voyage) }
@@ -56,9 +77,25 @@ pub fn Berth.set_aim(edit self, aim: Aim) {
   @voyage.set_aim(aim)
 }
 
+spec fn a_tick_later(voyage: Voyage) -> Voyage {
+  var next = voyage
+  next.advance()
+  next
+}
+
 pub fn Berth.advance(edit self) {
   // The trial crossing is only sailed on the tick that she comes to rest.
   claim forecast.of never called or (old @voyage.phase == :settling and @voyage.phase == :moored)
+
+  // Time does nothing new, except to a ship that's casting off as she comes to rest.
+  spec next = a_tick_later(old @voyage)
+  claim if old @is_casting_off and next.phase == :moored and next.faults().is_empty() {
+    @voyage.phase == :at_sea and identical(@voyage.cargo, next.cargo)
+  } else {
+    identical(@voyage, next)
+  }
+
+  claim @is_casting_off == (old @is_casting_off and next.phase == :settling)
 
   was_settling = @voyage.phase == :settling
   @voyage.advance()
@@ -123,14 +160,58 @@ fn Berth.holds_to_trim(self) -> List<Size> {
 
 // In hours. Returns none if `trim_and_sail` would do nothing.
 pub fn Berth.price_to_trim_and_sail(self) -> Int? {
+  spec hours = min(@voyage.gang.hours_left, @voyage.cargo.piles.count(needs_trim))
+  spec could_sail = @voyage.phase == :moored
+    and @voyage.faults().is_empty()
+    and @voyage.cargo.aboard() >= @voyage.job.goals.order
+  claim result == if could_sail and hours > 0 { some(hours) } else { none }
+
   holds = @holds_to_trim()
   if holds.is_empty() { none } else { holds.size * hours_per_trim }
 }
 
+spec fn trims(holds: [Size], bursts_before: Size) -> [Chore] {
+  holds.map(hold => Chore { work: :trim, hold, hours: 1, bursts_before })
+}
+
 pub fn Berth.trim_and_sail(edit self) {
+  // A press spends just the hours that were shown, and changes neither the tally nor any count.
+  spec before = old @voyage
+  claim if old @price_to_trim_and_sail() is some(hours) {
+    @is_casting_off and @voyage.gang.hours_left == before.gang.hours_left - hours
+  } else {
+    identical(self, old self)
+  }
+
+  claim @voyage.cargo.ashore == before.cargo.ashore
+    and @voyage.cargo.spilled == before.cargo.spilled
+  claim @voyage.cargo.has_same_loads(before.cargo) and @voyage.bursts == before.bursts
+
+  // Each chosen hold is leveled and logged in its turn, and no other is touched.
+  spec chosen = old @holds_to_trim()
+  claim @voyage.gang.chores == before.gang.chores + trims(chosen, before.bursts.size)
+  claim every hold, pile in @voyage.cargo.piles {
+    if chosen.has(hold) { pile.is_level() } else { identical(pile, before.cargo.piles[hold]) }
+  }
+
   holds = @holds_to_trim()
   if holds.is_empty() { return }
-  for hold in holds { @voyage.work_on(hold, :trim) }
   @forecast = none
+  for done, hold in holds {
+    invariant @forecast is none and not @is_refused
+    invariant @voyage.phase == if done == 0 { :moored } else { :settling }
+    invariant identical(@voyage.job, before.job) and @voyage.bursts == before.bursts
+    invariant @voyage.cargo.ashore == before.cargo.ashore
+      and @voyage.cargo.spilled == before.cargo.spilled
+    invariant @voyage.cargo.has_same_loads(before.cargo)
+    invariant @voyage.gang.hours_left == before.gang.hours_left - done
+    invariant @voyage.gang.chores == before.gang.chores + trims(holds[..done], before.bursts.size)
+    invariant every i, pile in @voyage.cargo.piles {
+      if holds[..done].has(i) { pile.is_level() } else { identical(pile, before.cargo.piles[i]) }
+    }
+
+    @voyage.work_on(hold, :trim)
+  }
+
   @is_casting_off = true
 }

@@ -46,10 +46,42 @@ pub fn Gang.obstacle(self, work: Work, pile: Pile) -> Obstacle? {
   none
 }
 
+pub spec fn needs_trim(pile: Pile) -> Bool {
+  pile.count() > 0 and not pile.is_strapped and not pile.is_level()
+}
+
+spec fn goes_first(piles: [Pile], hold: Int, other: Int) -> Bool {
+  (width, other_width) = (piles[hold].columns.size, piles[other].columns.size)
+  width > other_width or (width == other_width and hold < other)
+}
+
 // All that there are the hours for, widest first, and of equal widths the lower number first.
 pub fn Gang.holds_to_trim(self, piles: [Pile]) -> List<Size> {
+  claim result.size == min(@hours_left, piles.count(needs_trim))
+  claim every hold in result { hold < piles.size and needs_trim(piles[hold]) }
+  claim every later in 0..result.size {
+    every earlier in 0..later { goes_first(piles, result[earlier], result[later]) }
+  }
+
+  // A hold is only left out when all the hours have gone to those that come before it.
+  claim every hold, pile in piles {
+    if needs_trim(pile) and not result.has(hold) {
+      result.size == @hours_left and every chosen in result { goes_first(piles, chosen, hold) }
+    }
+  }
+
   var holds = List<Size>()
   for hold, pile in piles {
+    invariant holds.size == piles[..hold].count(needs_trim) or @hours_left == 0
+    invariant every found in holds { found < hold and needs_trim(piles[found]) }
+    invariant every later in 0..holds.size {
+      every earlier in 0..later { holds[earlier] < holds[later] }
+    }
+
+    invariant every seen in 0..hold {
+      @hours_left == 0 or not needs_trim(piles[seen]) or holds.has(seen)
+    }
+
     if @obstacle(:trim, pile) is none { holds.push(hold) }
   }
 
