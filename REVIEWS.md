@@ -28,3 +28,37 @@ Two bugs, both from pressing a button twice. Each spoils the load in hand, and n
 - Four hill-climbing searches, of 10,000 steps or more each, for three stars on the Curlew without one kind of work. None got under 65 shifted without straps, or near her goal of 60 without Trim, so her design stands.
 - On the page: T, R and P behind each dialog; Enter held on Strap and on Pour; a drag released outside the picture; hiding the tab while she casts off; two tabs winning at once; full storage; sailing six ships empty; emptying the silo, and reading its 56-line logbook at 390×800; and 300 random steps. All were right.
 - README.md's proved rules were read against their claims. One said too much: in a scratch copy, **Trim and sail** was made to trim its holds in reverse order, and berth.stet's claims were still proved. The committed order is right, and tests cover it. README.md now says so.
+
+## 2027-01-08, second review, of 376594f
+
+Four bugs, all in the page. The first two come with a low window, such as a phone held sideways, and the other two with a second press. None touches saved stars, and nothing was found wrong in the rules. The code hasn't changed since the review above, so its two bugs are still open. Each bug here was seen in the release build, in Chromium, whose touch emulation stood in for a phone.
+
+### Bugs, worst first
+
+1. **On a phone held sideways, the picture fills the screen and won't scroll, so Pour is all but out of reach.**
+   - Input: 844×390 with touch. Open the game, and swipe up to find **Pour**. Or pour 30/15/4.0 into the Marigold, press **Declare her ready**, and swipe to get back to the controls.
+   - Right: an ordinary swipe reaches the controls, or they show with the picture. A phone has no P key, so it can't play without them.
+   - Seen: **Pour** starts 162 pixels below the screen. A swipe on the picture changes the aim, and scrolls nothing. One from the header scrolled 38 pixels, and a flick 75, which isn't enough. After the refusal no button shows at all, and six swipes, up and down, left the page where it was. A swipe along the 8-pixel margin at the screen's edge does scroll. 915×360 and 667×375 are the same.
+2. **In a low window, a refusal is off the screen.**
+   - Input: 844×390 with touch, or 910×430 with a mouse, which is about a small laptop at 150% zoom. Marigold, 30/15/4.0. Scroll down to **Declare her ready**, and press it.
+   - Right: "Departure refused: she leans past the limit." shows, as it does at 390×800. It's the answer to the press.
+   - Seen: the page jumps to the lower part of the picture, with the refusal wholly above the screen's top: 66 pixels up on the phone, and 55 with the mouse. The advice shows, but nothing in view says that she was refused. At 960×480 it's right.
+3. **On a phone, a second tap on a ship in the Fleet can give up the load.**
+   - Input: 390×800 with touch. Marigold, 30/15/4.0, 30/58/4.0, 30/36/4.0. Open **Fleet**, and tap the Empress twice, 0.45 s apart, 304 pixels from the left and 424 from the top.
+   - Right: "Give up on this load?" waits for an answer. README.md says that the page asks before a load is thrown away, and the player only aimed at the Empress.
+   - Seen: the second tap lands on **Give up**, and a load that would have won three stars is gone. A gap of 0.6 s does the same. Gaps of 0.35 s or less do no harm, and nor does a mouse's double-click.
+4. **A second press of Next ship pours a burst into the new ship.**
+   - Input: win the Marigold with the load in bug 3. Press Enter twice, 0.15 s apart, at 1280×800. Or tap **Next ship** twice, 0.45 s apart, at 390×800.
+   - Right: the Puffin waits empty. The player hasn't aimed, or asked to pour.
+   - Seen: she has 200 aboard, and one of her seven bursts is spent. Tapping the foot of the Curlew's tile in **Fleet** twice, 0.45 s apart, spills 200, where her goal allows 60. **Start over** mends either.
+
+### For the owner to decide
+
+- **The letter keys go by the letter, and not the key.** With a Russian layout's letter, the L key did nothing. Caps Lock does no harm.
+
+### What was tried
+
+- `stet release` in a scratch copy, which passed. On its site, the whole fleet was played in order by **Next ship**, for 21 stars, and they outlasted a reload.
+- 2,800 games on a native build of the rules, with a player who follows the advice for a lean in the smallest steps. There was always a way to follow it, and it never sank her or kept swinging her from side to side. 2,706 of them sailed, and each crossing ended within 16 s. All 163 capsizes were Herons with a slack wide hold, so the result's lesson was true of each.
+- On the page: storage blocked by the browser, where the game plays and says that it can't save; the longest list of bursts, 280 on the Empress, in the logbook at 1,280 and 320 pixels wide; leaving and coming Back with a load; a processor six times slower; two fingers on the picture; forced colors; a key with Ctrl, Alt or Meta; the keys after a slider, a drag or **Forces**; and Enter held on **Next ship** and **Start over**. All were right.
+- The issue left out the check of README.md's proved rules, so that wasn't done again.
