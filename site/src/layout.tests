@@ -1,15 +1,10 @@
 // Measures the page in a real browser.
 import test_tabs { BoundingBox, BrowserTab, css, wait }
-import ./playing { aim, load, load_heron, load_marigold, loose_load, open_game, tight_load }
+import ./playing { aim, is_inside, load, load_heron, load_marigold, loose_load, open_game, tight_load }
 import ./rules/fleet
 import ./rules/score { Verdict }
 
 with test_tabs
-
-fn is_inside(inner: BoundingBox, outer: BoundingBox) -> Bool {
-  outer.x <= inner.x <= outer.x + outer.width - inner.width
-    and outer.y <= inner.y <= outer.y + outer.height - inner.height
-}
 
 // On a phone the sliders are one above another.
 fn expect_neat_dials(tab: BrowserTab, is_phone: Bool = false) {

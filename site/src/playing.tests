@@ -1,8 +1,17 @@
 // Steps and readings that the page's tests share.
-import test_tabs { BrowserTab, css, open_tab, wait }
+import test_tabs { BoundingBox, BrowserTab, css, open_blank_tab, open_tab, wait }
 
-pub fn open_game() -> BrowserTab {
-  tab = open_tab("/")
+pub fn open_game() -> BrowserTab { made_quick(open_tab("/")) }
+
+pub fn open_phone() -> BrowserTab {
+  tab = open_blank_tab()
+  tab.add_touch_screen()
+  tab.resize(390, 800)
+  tab.visit("/")
+  made_quick(tab)
+}
+
+fn made_quick(tab: BrowserTab) -> BrowserTab {
   tab.set_frame_rate(4)
 
   // Sound would move every test to Chromium, which is far slower. sound.tests turns it on.
@@ -84,4 +93,14 @@ pub fn numbers(tab: BrowserTab, selector: Str, attribute: Str) -> List<F64> {
   text = tab.attribute(css(selector), attribute) else panic("there's no such attribute")
   spaced = text.bytes.map(byte => if byte is '0'..='9' | '.' | '-' { byte } else { ' ' })
   spaced.utf8_lossy().split(' ').list().filter_map(word => word.to_float())
+}
+
+pub fn is_inside(inner: BoundingBox, outer: BoundingBox) -> Bool {
+  outer.x <= inner.x <= outer.x + outer.width - inner.width
+    and outer.y <= inner.y <= outer.y + outer.height - inner.height
+}
+
+// Turns a point of the screen into one of <html>, which may be scrolled.
+pub fn on_page(tab: BrowserTab, x: F64, y: F64) -> (F64, F64) {
+  (x, y - tab.bounding_box(css("html")).y)
 }

@@ -1,0 +1,83 @@
+// Plays in windows that are too low for the picture to have their whole width.
+import test_tabs { BoundingBox, BrowserTab, css, wait }
+import ./playing { dials, is_inside, on_page, open_game, open_phone, pour }
+
+with test_tabs
+
+data Screen { width: Int, height: Int, has_touch: Bool }
+
+const low_screens = [
+  Screen { width: 844, height: 390, has_touch: true },
+  Screen { width: 915, height: 360, has_touch: true },
+  Screen { width: 667, height: 375, has_touch: true },
+  Screen { width: 910, height: 430, has_touch: false },
+]
+
+fn Screen.open(self) -> BrowserTab {
+  tab = if @has_touch { open_phone() } else { open_game() }
+  tab.resize(@width, @height)
+  tab
+}
+
+// A page scrolls by whole pixels, so an edge may be out by part of one.
+fn Screen.shows(self, box: BoundingBox) -> Bool {
+  is_inside(box, BoundingBox { x: 0.0, y: -1.0, width: F64(@width), height: F64(@height) + 2.0 })
+}
+
+fn Screen.expect_in_view(self, tab: BrowserTab, parts: [Str]) {
+  expect parts.filter(part => not @shows(tab.bounding_box(css(part)))).is_empty()
+}
+
+// Scrolls down, from a point that's given as fractions of the screen.
+fn Screen.swipe(self, tab: BrowserTab, across: F64, down: F64) {
+  if not @has_touch { return tab.scroll_by(css("main"), 0.0, 120.0) }
+  (x, y) = on_page(tab, across * F64(@width), down * F64(@height))
+  tab.finger_down(css("html"), x, y)
+  tab.finger_move(css("html"), x, y - 120.0)
+  tab.finger_up()
+}
+
+fn Screen.refuse_marigold(self) -> BrowserTab {
+  tab = @open()
+  pour(tab, 30, 15, 40)
+  tab.click("Declare her ready")
+  tab
+}
+
+test "in a low window, the whole picture shows with Pour from the start" {
+  screen = low_screens[each(0..low_screens.size)]
+  screen.expect_in_view(screen.open(), [".scene", ".advice", "#pour"])
+}
+
+test "in a low window, a refusal shows with the whole picture and Pour" {
+  set_time_limit(120s)
+  screen = low_screens[each(0..low_screens.size)]
+  tab = screen.refuse_marigold()
+  expect tab.texts(css(".refusal")) == ["Departure refused: she leans past the limit."]
+  screen.expect_in_view(tab, [".scene", ".refusal", ".advice", "#pour"])
+}
+
+test "in a low window, swipes or the wheel then reach every control, and don't aim" {
+  set_time_limit(180s)
+  screen = low_screens[each(0..low_screens.size)]
+  across = each(0.4, 0.85)
+  tab = screen.refuse_marigold()
+  controls = css(".dock :is(button, input), aside button")
+  var is_seen = List.filled(tab.count(controls), false)
+  for _ in 0..8 {
+    for i, box in tab.bounding_boxes(controls) { is_seen[i] = is_seen[i] or screen.shows(box) }
+    screen.swipe(tab, across, 0.75)
+  }
+
+  expect not is_seen.has(false) and dials(tab) == ["30°", "15%", "4.0 s"]
+}
+
+test "in a low window, dragging in the sky still aims" {
+  tab = low_screens[each(0..low_screens.size)].open()
+
+  // At 45° and 14 m/s, the top of the arc is 10 m out from the spout and 5 m up.
+  tab.finger_down(css(".scene"), 0.0, -150.0)
+  tab.finger_move(css(".scene"), -135.0, -390.0)
+  tab.finger_up()
+  expect dials(tab) == ["45°", "80%", "2.0 s"] and tab.bounding_box(css("html")).y == 0.0
+}
