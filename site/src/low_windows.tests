@@ -1,6 +1,9 @@
 // Plays in windows that are too low for the picture to have their whole width.
+import random
 import test_tabs { BoundingBox, BrowserTab, css, wait }
-import ./playing { dials, is_inside, on_page, open_game, open_phone, pour }
+import ./playing {
+  dials, is_inside, load, load_heron, loose_load, on_page, open_game, open_phone, pour,
+}
 
 with test_tabs
 
@@ -80,4 +83,63 @@ test "in a low window, dragging in the sky still aims" {
   tab.finger_move(css(".scene"), -135.0, -390.0)
   tab.finger_up()
   expect dials(tab) == ["45°", "80%", "2.0 s"] and tab.bounding_box(css("html")).y == 0.0
+}
+
+// Half of the drawn ones are under 640 pixels high. The rest are on either side of the layout's
+// changes.
+fn any_screens(has_touch: Bool) -> List<Screen> {
+  var screens = List<Screen>(), draw = random.new(26)
+  for i in 0..60 {
+    height = 320 + draw.below(if i % 2 == 0 { 320 } else { 760 })
+    screens.push(Screen {
+      width: 320 + draw.below(if i % 3 == 0 { 1600 } else { 700 }),
+      height,
+      has_touch,
+    })
+  }
+
+  for width in [320, 401, 599, 639, 640, 927, 928, 1920] {
+    for height in [320, 479, 480, 639, 640] { screens.push(Screen { width, height, has_touch }) }
+  }
+
+  screens
+}
+
+// The Empress's five holds widen the page. This burst leaves her leaning.
+test "in any window, the answer to a declaration shows with the whole picture and Pour" {
+  set_time_limit(240s)
+  (ship, has_touch) = each(("Marigold", true), ("Empress", false))
+  tab = if has_touch { open_phone() } else { open_game() }
+  load(tab, ship, [(30, 15, 40)])
+  var cramped = List<(Int, Int)>()
+  for screen in any_screens(has_touch) {
+    tab.resize(screen.width, screen.height)
+    tab.scroll_by(css("main"), 0.0, 5000.0)
+    tab.press_in("Declare her ready", "r")
+    parts = tab.bounding_boxes(css(".scene, .refusal, .advice, #pour"))
+    expect parts.size == 4 and not tab.overflows_horizontally(css("html"))
+
+    // A finger in the sky aims, so a fifth of the screen has to be left for scrolling.
+    picture = tab.bounding_box(css(".scene"))
+    has_room = picture.width * picture.height <= 0.8 * F64(screen.width * screen.height)
+    if not has_room or not parts.all(part => screen.shows(part)) {
+      cramped.push((screen.width, screen.height))
+    }
+  }
+
+  expect cramped.is_empty()
+}
+
+// A capsize has the longest story.
+test "in any window, a result fits on the screen" {
+  set_time_limit(240s)
+  tab = open_phone()
+  load_heron(tab, loose_load)
+  tab.click("Declare her ready")
+  wait(25s)
+  expect tab.is_visible("She capsized")
+  for screen in any_screens(true) {
+    tab.resize(screen.width, screen.height)
+    expect tab.bounding_box(css(".report")).height <= F64(screen.height)
+  }
 }
