@@ -1,17 +1,19 @@
 // Measures the page in a real browser.
 import test_tabs { BoundingBox, BrowserTab, css, wait }
-import ./playing { aim, is_inside, load, load_heron, load_marigold, loose_load, open_game, tight_load }
+import ./playing {
+  aim, is_inside, load, load_heron, load_marigold, loose_load, open_game, tight_load,
+}
 import ./rules/fleet
 import ./rules/score { Verdict }
 
 with test_tabs
 
-// On a phone the sliders are one above another.
-fn expect_neat_dials(tab: BrowserTab, is_phone: Bool = false) {
+// On a phone, or in a low window, the sliders are one above another.
+fn expect_neat_dials(tab: BrowserTab, is_stacked: Bool = false) {
   // A line of a reading is about 26 pixels high.
   expect tab.bounding_boxes(css(".reading")).map(box => box.height < 35.0) == [true, true, true]
   sliders = tab.bounding_boxes(css(".dial input"))
-  expect sliders.all(slider => if is_phone {
+  expect sliders.all(slider => if is_stacked {
     slider.x == sliders[0].x
   } else {
     slider.y == sliders[0].y
@@ -66,9 +68,9 @@ test "in a short window, the result shows whole" {
   }
 }
 
-// The layout changes at widths of 640 and 928, and the picture shrinks with the height.
+// The layout changes at widths of 640 and 928, and at a height of 480.
 const widths = [320, 639, 640, 927, 928, 1280, 1920]
-const heights = [375, 560, 640, 1080]
+const heights = [375, 480, 560, 640, 1080]
 
 test "in any window, the widest readings fit their dials" {
   set_time_limit(120s)
@@ -77,7 +79,7 @@ test "in any window, the widest readings fit their dials" {
   for width in widths {
     for height in heights {
       tab.resize(width, height)
-      expect_neat_dials(tab, is_phone: width < 640)
+      expect_neat_dials(tab, is_stacked: width < 640 or height < 480)
     }
   }
 }

@@ -85,6 +85,17 @@ test "in a low window, dragging in the sky still aims" {
   expect dials(tab) == ["45°", "80%", "2.0 s"] and tab.bounding_box(css("html")).y == 0.0
 }
 
+test "in a low window, a result shows with the picture, and its button can be pressed" {
+  set_time_limit(180s)
+  screen = low_screens[each(0..low_screens.size)]
+  tab = screen.open()
+  for button in ["Declare her ready", "Sail anyway"] { tab.click(button) }
+  wait(25s)
+  screen.expect_in_view(tab, [".scene", ".report", "#pour"])
+  tab.tap("Load her again")
+  screen.expect_in_view(tab, [".scene", ".advice", "#pour"])
+}
+
 // Half of the drawn ones are under 640 pixels high. The rest are on either side of the layout's
 // changes.
 fn any_screens(has_touch: Bool) -> List<Screen> {
@@ -105,12 +116,12 @@ fn any_screens(has_touch: Bool) -> List<Screen> {
   screens
 }
 
-// The Empress's five holds widen the page. This burst leaves her leaning.
+// The Empress's five holds widen the page. Each burst leaves its ship leaning.
 test "in any window, the answer to a declaration shows with the whole picture and Pour" {
   set_time_limit(240s)
-  (ship, has_touch) = each(("Marigold", true), ("Empress", false))
+  (ship, force, has_touch) = each(("Marigold", 15, true), ("Empress", 72, false))
   tab = if has_touch { open_phone() } else { open_game() }
-  load(tab, ship, [(30, 15, 40)])
+  load(tab, ship, [(30, force, 40)])
   var cramped = List<(Int, Int)>()
   for screen in any_screens(has_touch) {
     tab.resize(screen.width, screen.height)

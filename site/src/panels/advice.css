@@ -20,8 +20,8 @@
   .warning { font-size: min(0.95rem, 2.25cqi) }
 }
 
-/* On a phone it goes below the picture, and keeps its room so that the controls don't jump. */
-@media (width < 40rem) {
+/* Below a small picture it hides nothing, and keeps its room so that the controls don't jump. */
+@media (width < 40rem), (height < 30rem) and (aspect-ratio > 4/3) {
   .advice {
     position: static;
     align-content: center;
@@ -33,4 +33,8 @@
     font-size: 0.85rem;
     opacity: 1;
   }
+}
+
+@media (height < 30rem) and (aspect-ratio > 4/3) {
+  .advice { min-height: 2.4rem; padding-inline: 0.5rem; line-height: 1.15 }
 }

@@ -8,3 +8,7 @@ dd { margin: 0; font-size: 1.15rem; font-weight: 700; line-height: 1.2; font-var
 @media (width < 40rem) {
   .glance { display: grid }
 }
+
+@media (height < 30rem) and (aspect-ratio > 4/3) {
+  .glance { display: grid; grid-area: 2 / 2; align-self: start; padding-inline: 0.75rem }
+}

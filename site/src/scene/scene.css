@@ -14,3 +14,10 @@
   background: #0d1720a0;
   font-size: 0.8rem;
 }
+
+/* In a low window a thumb starts its swipe on the ship or the sea, so those scroll and don't aim. */
+.swipe-strip { display: none }
+
+@media (height < 30rem) and (aspect-ratio > 4/3) and (pointer: coarse) {
+  .swipe-strip { display: block; grid-area: 1 / 1; align-self: end; height: 38% }
+}

@@ -60,6 +60,7 @@ pub view Scene() {
       <jet.Spout angle={harbor.aim.angle} is_open={harbor.voyage.stream.unpoured > 0}/>
     </g>
   </svg>
+  <div class="swipe-strip"></div>
   <label class="forces-switch">
     <input type="checkbox" role="switch" checked={edit @shows_forces}/>
     "Forces"
