@@ -34,9 +34,9 @@ fn Screen.expect_in_view(self, tab: BrowserTab, parts: [Str]) {
 // Scrolls down, from a point that's given as fractions of the screen.
 fn Screen.swipe(self, tab: BrowserTab, across: F64, down: F64) {
   if not @has_touch { return tab.scroll_by(css("main"), 0.0, 120.0) }
-  (x, y) = on_page(tab, across * F64(@width), down * F64(@height))
-  tab.finger_down(css("html"), x, y)
-  tab.finger_move(css("html"), x, y - 120.0)
+  (top, x, y) = on_page(tab, across * F64(@width), down * F64(@height))
+  tab.finger_down(top, x, y)
+  tab.finger_move(top, x, y - 120.0)
   tab.finger_up()
 }
 

@@ -83,6 +83,14 @@ pub fn hours(tab: BrowserTab) -> Text { tab.texts(css(".hours")).join("") }
 pub fn loads(tab: BrowserTab) -> List<Text> { tab.texts(css(".stowed")) }
 pub fn advice(tab: BrowserTab) -> Text { tab.texts(css(".advice")).join("") }
 
+// The first cell of each of its lines.
+pub fn logbook(tab: BrowserTab) -> List<Text> {
+  tab.click("Logbook")
+  titles = tab.texts(css(".logbook td:first-child"))
+  tab.click("Close")
+  titles
+}
+
 // The ticket allows 5 measures or 0.3° either way.
 pub fn number_in(text: Str) -> F64 {
   text.replace("°", "").cut(' ').0.to_float() else panic("no number")
@@ -100,7 +108,9 @@ pub fn is_inside(inner: BoundingBox, outer: BoundingBox) -> Bool {
     and outer.y <= inner.y <= outer.y + outer.height - inner.height
 }
 
-// Turns a point of the screen into one of <html>, which may be scrolled.
-pub fn on_page(tab: BrowserTab, x: F64, y: F64) -> (F64, F64) {
-  (x, y - tab.bounding_box(css("html")).y)
+// Returns whatever is on top of the page, and where a point of the screen is in that.
+pub fn on_page(tab: BrowserTab, x: F64, y: F64) -> (Text, F64, F64) {
+  top = css(if tab.count(css("dialog[open]")) > 0 { "dialog[open]" } else { "html" })
+  box = tab.bounding_box(top)
+  (top, x - box.x, y - box.y)
 }

@@ -1,19 +1,11 @@
 // Plays the button that trims her and sails, from the press to the result.
 import test_tabs { BrowserTab, css, wait }
 import ./playing {
-  advice, aim, curlew_load, hours, load, load_heron, load_marigold, loads, loose_load, number_in,
-  open_game, pour, puffin_load, slack_load, survey, tally, work,
+  advice, aim, curlew_load, hours, load, load_heron, load_marigold, loads, logbook, loose_load,
+  number_in, open_game, pour, puffin_load, slack_load, survey, tally, work,
 }
 
 with test_tabs
-
-// The first cell of each line.
-fn logbook(tab: BrowserTab) -> List<Text> {
-  tab.click("Logbook")
-  titles = tab.texts(css(".logbook td:first-child"))
-  tab.click("Close")
-  titles
-}
 
 fn trims(holds: [Int]) -> List<Text> { holds.map(hold => "Trimmed hold {hold}") }
 

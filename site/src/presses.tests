@@ -1,0 +1,121 @@
+// Presses buttons twice, as an impatient or unsteady player does.
+import test_tabs { BrowserTab, css, wait }
+import ./playing {
+  curlew_load, hours, load, load_marigold, logbook, number_in, on_page, open_game, open_phone,
+  tally,
+}
+
+with test_tabs
+
+// These press a point of the screen, whatever is there.
+fn tap_at(tab: BrowserTab, spot: (F64, F64)) {
+  (top, x, y) = on_page(tab, spot.0, spot.1)
+  tab.finger_down(top, x, y)
+  tab.finger_up()
+}
+
+fn click_at(tab: BrowserTab, spot: (F64, F64)) {
+  (top, x, y) = on_page(tab, spot.0, spot.1)
+  tab.point_at(top, x, y)
+  tab.pointer_down()
+  tab.pointer_up()
+}
+
+fn middle(tab: BrowserTab, target: Str) -> (F64, F64) {
+  box = tab.bounding_box(target)
+  (box.x + box.width / 2.0, box.y + box.height / 2.0)
+}
+
+// Brings the target's middle as near to this height on the screen as the page can.
+fn scroll(tab: BrowserTab, target: Str, height: F64) {
+  tab.hover(target)
+  tab.scroll_by(target, 0.0, middle(tab, target).1 - height)
+}
+
+fn shifted(tab: BrowserTab) -> F64 { number_in(tab.texts(css(".result"))[1]) }
+
+const gaps = [150ms, 450ms, 700ms, 900ms]
+
+test "a double-click on Strap leaves the hold strapped" {
+  set_time_limit(120s)
+  tab = open_game()
+  load(tab, "Curlew", curlew_load)
+  tab.double_click("Strap hold 1")
+  wait(20s)
+  expect hours(tab) == "1 hour left" and logbook(tab)[4..] == ["Strapped hold 1"]
+  tab.click("Trim and sail 1 h")
+  wait(30s)
+  expect shifted(tab).is_near(52.0, 5.0) and tab.count(css(".earned")) == 3
+}
+
+test "a second click on Strap cuts the straps only once a second has passed" {
+  set_time_limit(120s)
+  (gap, is_cut) = each((990ms, false), (1s, true), (1500ms, true))
+  tab = open_game()
+  load(tab, "Curlew", curlew_load[..1])
+  spot = middle(tab, "Strap hold 1")
+  click_at(tab, spot)
+  wait(gap)
+  click_at(tab, spot)
+  expect logbook(tab).has("Cut straps on hold 1") == is_cut and hours(tab) == "1 hour left"
+}
+
+test "a second tap on Trim and sail doesn't pour" {
+  set_time_limit(120s)
+  gap = gaps[each(0..gaps.size)]
+  tab = open_phone()
+  load_marigold(tab)
+  scroll(tab, "Trim and sail 3 h", 460.0)
+  spot = middle(tab, "Trim and sail 3 h")
+  expect spot.1.is_near(460.0, 1.0)
+  tap_at(tab, spot)
+  wait(gap)
+  tap_at(tab, spot)
+  wait(30s)
+  expect tally(tab) == ["1,200", "0", "800"] and hours(tab) == "3 hours left"
+  expect shifted(tab).is_near(48.0, 5.0)
+}
+
+test "after a second tap in the Fleet, the question waits for its answer" {
+  set_time_limit(120s)
+  gap = gaps[each(0..gaps.size)]
+  tab = open_phone()
+  load_marigold(tab)
+  for answer in ["Carry on", "Give up"] {
+    tab.tap(css("#fleet"))
+    wait(2s)
+    tap_at(tab, (304.0, 424.0))
+    wait(gap)
+    tap_at(tab, (304.0, 424.0))
+    expect tab.is_visible("Give up on this load?")
+
+    // The tap that did nothing doesn't begin another second.
+    wait(1500ms - gap)
+    if answer == "Give up" { tap_at(tab, (304.0, 424.0)) } else { tab.tap(answer) }
+    wait(2s)
+    expect tally(tab)
+      == if answer == "Give up" { ["0", "0", "2,800"] } else { ["1,200", "0", "800"] }
+  }
+}
+
+test "both halves of a double-click on a shovel count" {
+  tab = open_game()
+  load_marigold(tab)
+  tab.double_click("Shovel out hold 2")
+  expect tally(tab) == ["1,150", "50", "800"]
+}
+
+test "a second Enter on Next ship doesn't pour, and a later one does" {
+  set_time_limit(120s)
+  tab = open_game()
+  load_marigold(tab)
+  tab.click("Declare her ready")
+  wait(25s)
+  tab.press("enter")
+  wait(150ms)
+  tab.press("enter")
+  wait(1350ms)
+  expect tab.texts(css(".ship-name")) == ["Puffin"] and tab.is_enabled("Pour 200")
+  tab.press("enter")
+  expect tab.is_visible("Pouring…")
+}
