@@ -1,7 +1,8 @@
 // Presses buttons twice, as an impatient or unsteady player does.
-import test_tabs { BrowserTab, css, wait }
+import random
+import test_tabs { BrowserTab, becomes_true, css, wait }
 import ./playing {
-  curlew_load, hours, load, load_marigold, logbook, number_in, on_page, open_game, open_phone,
+  aim, curlew_load, hours, load, load_marigold, logbook, number_in, on_page, open_game, open_phone,
   tally,
 }
 
@@ -118,4 +119,82 @@ test "a second Enter on Next ship doesn't pour, and a later one does" {
   expect tab.texts(css(".ship-name")) == ["Puffin"] and tab.is_enabled("Pour 200")
   tab.press("enter")
   expect tab.is_visible("Pouring…")
+}
+
+type Hand = finger | mouse | enter | space
+
+fn press(tab: BrowserTab, hand: Hand, spot: (F64, F64)) {
+  match hand {
+    :finger => tap_at(tab, spot)
+    :mouse => click_at(tab, spot)
+    :enter | :space => tab.press(hand.name)
+  }
+}
+
+// All that the page shows, and what has the focus.
+fn state(tab: BrowserTab) -> List<Text> { [tab.screen()] + tab.texts(css(":focus")) }
+
+// A game with every kind of button in it, but for the shovels and Mute, which count each press.
+// Each "Pour 400" is a part of the Marigold's usual load.
+const tour: List<Text> = [
+  "Pour 400",
+  "Pour 400",
+  "Pour 400",
+  "Logbook",
+  "Close",
+  "How to play",
+  "Close",
+  "Start over",
+  "Carry on",
+  "Fleet ★ 0/21",
+  "Close",
+  "Fleet ★ 0/21",
+  "Empress, 0 stars",
+  "Carry on",
+  "Strap hold 2",
+  "Cut straps on hold 2",
+  "Trim hold 1",
+  "Trim and sail 1 h",
+  "Next ship",
+  "Declare her ready",
+  "Keep loading",
+  "Declare her ready",
+  "Sail anyway",
+  "Load her again",
+  "Pour 200",
+  "Start over",
+  "Give up",
+  "Fleet ★ 3/21",
+  "Curlew, 0 stars",
+  "Pour 200",
+]
+
+// The scrolling, the point on the button, the gap and the second press's slip are all drawn.
+test "in any window, a second press of any button within a second does nothing" {
+  set_time_limit(300s)
+  (hand, width, height): (Hand, Int, Int) = each(
+    (:finger, 390, 800),
+    (:finger, 844, 390),
+    (:mouse, 1280, 800),
+    (:mouse, 360, 600),
+    (:enter, 1280, 800),
+    (:space, 1280, 800),
+  )
+  tab = if hand == :finger { open_phone() } else { open_game() }
+  tab.resize(width, height)
+  var draw = random.new(width)
+  for i, button in tour {
+    if button == "Pour 400" { aim(tab, 30, [15, 58, 36][i], 40) }
+    scroll(tab, button, F64(50 + draw.below(height - 100)))
+    tab.focus(button)
+    (x, y) = middle(tab, button)
+    spot = (x + (draw.float() - 0.5) * 0.6 * tab.bounding_box(button).width, y)
+    press(tab, hand, spot)
+    wait(Duration.from_ms(draw.below(1000)))
+    before = state(tab)
+    press(tab, hand, (spot.0 + F64(draw.below(13) - 6), spot.1 + F64(draw.below(13) - 6)))
+    expect (button, state(tab)) == (button, before)
+    wait(if button.starts_with("Trim and") or button == "Sail anyway" { 30s } else { 1s })
+    expect becomes_true(20s, () => not tab.is_visible("Wait for her to settle"))
+  }
 }
