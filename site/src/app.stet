@@ -15,6 +15,7 @@ import ./panels/orders { Orders }
 import ./panels/report { Report }
 import ./panels/roster { Roster }
 import ./panels/tally { Tally }
+import ./presses
 import ./progress
 import ./rules/bests { max_stars }
 import ./rules/fleet
@@ -36,6 +37,7 @@ view Page() {
   <main
     class="dark"
     class.five-holds={harbor.job.ship.holds.size >= 5}
+    on.mount={presses.guard()}
     on.keydown={keys.press(event)}
   >
     <header>

@@ -54,6 +54,13 @@ pub fn work(tab: BrowserTab, buttons: [Str]) {
   }
 }
 
+// `click` refuses a dimmed button. Enter wouldn't reach one within a second of the last Enter.
+pub fn press_dimmed(tab: BrowserTab, button: Str) {
+  tab.hover(button)
+  tab.pointer_down()
+  tab.pointer_up()
+}
+
 // These leave 330, 300 and 210 in the Heron's holds. She passes her survey, and capsizes.
 pub const loose_load = [(30, 14, 14), (30, 66, 21), (40, 20, 11), (40, 42, 30), (40, 17, 8)]
 

@@ -3,7 +3,7 @@ import random
 import test_tabs { BrowserTab, becomes_true, css, wait }
 import ./playing {
   aim, curlew_load, hours, load, load_marigold, logbook, number_in, on_page, open_game, open_phone,
-  tally,
+  pour, tally,
 }
 
 with test_tabs
@@ -35,8 +35,6 @@ fn scroll(tab: BrowserTab, target: Str, height: F64) {
 
 fn shifted(tab: BrowserTab) -> F64 { number_in(tab.texts(css(".result"))[1]) }
 
-const gaps = [150ms, 450ms, 700ms, 900ms]
-
 test "a double-click on Strap leaves the hold strapped" {
   set_time_limit(120s)
   tab = open_game()
@@ -63,7 +61,7 @@ test "a second click on Strap cuts the straps only once a second has passed" {
 
 test "a second tap on Trim and sail doesn't pour" {
   set_time_limit(120s)
-  gap = gaps[each(0..gaps.size)]
+  gap = each(150ms, 450ms, 700ms, 900ms)
   tab = open_phone()
   load_marigold(tab)
   scroll(tab, "Trim and sail 3 h", 460.0)
@@ -79,7 +77,7 @@ test "a second tap on Trim and sail doesn't pour" {
 
 test "after a second tap in the Fleet, the question waits for its answer" {
   set_time_limit(120s)
-  gap = gaps[each(0..gaps.size)]
+  gap = each(150ms, 450ms, 600ms, 700ms, 900ms)
   tab = open_phone()
   load_marigold(tab)
   for answer in ["Carry on", "Give up"] {
@@ -99,11 +97,49 @@ test "after a second tap in the Fleet, the question waits for its answer" {
   }
 }
 
-test "both halves of a double-click on a shovel count" {
+test "quick presses of a shovel all count" {
+  set_time_limit(120s)
   tab = open_game()
   load_marigold(tab)
   tab.double_click("Shovel out hold 2")
   expect tally(tab) == ["1,150", "50", "800"]
+  for key in ["enter", "enter", "space", "space"] { tab.press(key) }
+  for _ in 0..2 { tab.tap("Shovel out hold 2") }
+  expect tally(tab) == ["1,000", "200", "800"]
+}
+
+test "quick presses of two neighbors both count, however close they are" {
+  tab = open_game()
+  pour(tab, 30, 15, 40)
+  (trim, strap) = (tab.bounding_box("Trim hold 1"), tab.bounding_box("Strap hold 1"))
+  y = middle(tab, "Trim hold 1").1
+  for x in [trim.x + trim.width - 2.0, strap.x + 2.0] { click_at(tab, (x, y)) }
+  expect logbook(tab)[1..] == ["Trimmed hold 1", "Strapped hold 1"]
+}
+
+test "a button that has just come can be pressed at once on another spot, or by another key" {
+  tab = open_game()
+  pour(tab, 30, 15, 40)
+  box = tab.bounding_box("Strap hold 1")
+  y = middle(tab, "Strap hold 1").1
+  for x in [box.x + 10.0, box.x + 40.0] { click_at(tab, (x, y)) }
+  expect logbook(tab)[1..] == ["Strapped hold 1", "Cut straps on hold 1"]
+  tab.press_in("Start over", "enter")
+  tab.press_in("Give up", "space")
+  expect tally(tab) == ["0", "0", "2,000"]
+}
+
+test "a second press is ignored though another came between, or it's held past the second" {
+  tab = open_game()
+  pour(tab, 30, 15, 40)
+  tab.click("Strap hold 1")
+  tab.click("Forces")
+  wait(900ms)
+  tab.hover("Cut straps on hold 1")
+  tab.pointer_down()
+  wait(500ms)
+  tab.pointer_up()
+  expect tab.is_checked("Forces") and logbook(tab)[1..] == ["Strapped hold 1"]
 }
 
 test "a second Enter on Next ship doesn't pour, and a later one does" {

@@ -2,7 +2,7 @@
 import test_tabs { BrowserTab, css, wait }
 import ./playing {
   advice, aim, curlew_load, hours, load, load_heron, load_marigold, loads, logbook, loose_load,
-  number_in, open_game, pour, puffin_load, slack_load, survey, tally, work,
+  number_in, open_game, pour, press_dimmed, puffin_load, slack_load, survey, tally, work,
 }
 
 with test_tabs
@@ -150,7 +150,7 @@ test "aiming doesn't call it off, and nor does a press that does nothing" {
   tab.click("Trim and sail 2 h")
   tab.type("Angle", "50")
   for button in ["Shovel out hold 2", "Trim hold 1", "Casting off…", "Wait for her to settle"] {
-    tab.press_in(button, "enter")
+    press_dimmed(tab, button)
   }
 
   for button in ["Start over", "Carry on"] { tab.click(button) }

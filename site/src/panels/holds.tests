@@ -1,7 +1,7 @@
 import test_tabs { BrowserTab, css, wait }
 import ../playing {
   advice, aim, hours, load, load_heron, load_marigold, loads, loose_load, number_in, numbers,
-  open_game, pour, puffin_load, shares, slack_load, survey, tally, tight_load, work,
+  open_game, pour, press_dimmed, puffin_load, shares, slack_load, survey, tally, tight_load, work,
 }
 
 with test_tabs
@@ -52,11 +52,11 @@ fn sail(tab: BrowserTab) -> List<Text> {
   tab.texts(css(".result"))
 }
 
-// A press with the keyboard reaches a button's handler even when it's dimmed.
+// A press reaches a button's handler even when it's dimmed.
 fn expect_no_effect(tab: BrowserTab, button: Str) {
   expect tab.is_disabled(button)
   before = tab.texts(css(".dock, aside"))
-  tab.press_in(button, "enter")
+  press_dimmed(tab, button)
   expect tab.texts(css(".dock, aside")) == before
 }
 

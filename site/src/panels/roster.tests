@@ -30,6 +30,7 @@ test "stars are kept, and a worse try doesn't take them away" {
 }
 
 test "two tabs that sail at once keep each other's stars" {
+  set_time_limit(120s)
   (first, second) = (open_game(), open_game())
   load_marigold(first)
   choose(second, "Crooked Meg, 0 stars")
