@@ -2,8 +2,8 @@
 import random
 import test_tabs { BrowserTab, becomes_true, css, wait }
 import ./playing {
-  aim, curlew_load, hours, load, load_marigold, logbook, number_in, on_page, open_game, open_phone,
-  pour, tally,
+  advice, aim, curlew_load, hours, load, load_marigold, logbook, number_in, on_page, open_game,
+  open_phone, pour, tally,
 }
 
 with test_tabs
@@ -68,6 +68,8 @@ test "a second tap on Trim and sail doesn't pour" {
   spot = middle(tab, "Trim and sail 3 h")
   expect spot.1.is_near(460.0, 1.0)
   tap_at(tab, spot)
+  expect advice(tab) == "400 in, 0 spilled. She's casting off…"
+  expect 0.0 <= tab.bounding_box(css(".advice")).y <= 700.0
   wait(gap)
   tap_at(tab, spot)
   wait(30s)

@@ -113,9 +113,9 @@ test "a shovelful calls the sailing off, and the trims stay done" {
   tab = open_curlew()
   tab.click("Trim and sail 2 h")
   wait(500ms)
-  expect tab.is_visible("Casting off…")
+  expect tab.is_visible("Casting off…") and advice(tab).ends_with("She's casting off…")
   tab.click("Shovel out hold 3")
-  expect not tab.is_visible("Casting off…")
+  expect not tab.is_visible("Casting off…") and advice(tab).ends_with("She's settling…")
   expect_at_the_quay(tab)
   expect tally(tab)[..2] == ["1,495", "25"] and hours(tab) == "4 hours left"
   expect logbook(tab)[4..] == trims([3, 1])

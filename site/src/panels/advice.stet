@@ -50,17 +50,18 @@ fn next_step(voyage: Voyage, forecast: Forecast?) -> Text {
   }
 }
 
-fn advice(voyage: Voyage, forecast: Forecast?) -> Text {
+fn advice(voyage: Voyage, forecast: Forecast?, is_casting_off: Bool = false) -> Text {
   if not voyage.is_between_bursts() { return "" }
   burst = voyage.bursts.last()
     else return "She needs {voyage.job.goals.order.with_commas()} measures. Drag in the sky to aim, then pour."
 
   outcome = "{burst.stowed} in, {burst.spilled} spilled."
+  if is_casting_off { return "{outcome} She's casting off…" }
   "{outcome} {if voyage.phase == :moored { next_step(voyage, forecast) } else { "She's settling…" }}"
 }
 
 pub view Advice() {
-  live text = advice(harbor.voyage, harbor.forecast)
+  live text = advice(harbor.voyage, harbor.forecast, is_casting_off: harbor.is_casting_off)
 
   <p
     class="advice"
