@@ -75,6 +75,18 @@ pub const slack_load = [
   (30, 14, 14), (30, 66, 21), (30, 15, 15), (30, 64, 19), (30, 17, 13), (30, 38, 9),
 ]
 
+// These leave 432, 89 and 421. She arrives as she lies, and capsizes if she's trimmed.
+pub const tender_load = [
+  (56, 59, 3), (26, 73, 13), (21, 29, 9), (28, 21, 14), (45, 65, 8), (47, 43, 7), (54, 71, 4),
+  (22, 17, 16), (44, 63, 1), (48, 65, 3), (41, 61, 8), (38, 63, 6), (35, 13, 2), (57, 31, 3),
+]
+
+// The Marigold passes with either of these. Trimmed, one leans too far and one puts her mark under.
+pub const leaning_load = [(46, 65, 26), (56, 31, 32), (51, 19, 28), (27, 7, 8), (54, 71, 37)]
+pub const deep_load = [
+  (49, 26, 24), (35, 41, 32), (50, 22, 24), (30, 60, 24), (32, 37, 17), (40, 57, 12),
+]
+
 // These leave 636, 80 and 634 in the Puffin's holds.
 pub const puffin_load = [(40, 20, 34), (35, 63, 34), (30, 63, 30), (45, 23, 30), (35, 39, 8)]
 

@@ -1,5 +1,8 @@
 import test_tabs { BrowserTab, css, wait }
-import ../playing { load_heron, loose_load, open_game, pour, short_load, tight_load, work }
+import ../playing {
+  deep_load, hours, leaning_load, load, load_heron, loose_load, open_game, pour, short_load, survey,
+  tender_load, tight_load, work,
+}
 import ../rules/berth { Berth }
 import ../rules/fleet
 import ../rules/gang { Work }
@@ -191,6 +194,46 @@ test "a warning doesn't carry over to a fresh start" {
   tab.click("Start over")
   tab.click("Give up")
   expect said(tab).starts_with("She needs 820") and not looks_alarming(tab)
+}
+
+const loss_warning = "She's fit to sail, but trimming would lose her."
+const refusal_warning = "She's fit to sail, but trimming would get her refused."
+
+test "a fit ship that trimming would capsize is warned of, and either button still sends her" {
+  set_time_limit(180s)
+  is_trimmed = each(false, true)
+  tab = open_game()
+  load_heron(tab, tender_load)
+  expect said(tab) == "22 in, 8 spilled. {loss_warning}"
+  expect looks_alarming(tab) and is_highlighted(tab)
+  tab.click(if is_trimmed { "Trim and sail 2 h" } else { "Declare her ready" })
+  wait(30s)
+  if is_trimmed {
+    expect results(tab)[0] == "She capsized"
+  } else {
+    expect results(tab)[1] == "942 aboard" and tab.count(css(".earned")) == 1
+  }
+}
+
+test "a fit ship that trimming would leave leaning is warned of, and her hours stay spent" {
+  set_time_limit(120s)
+  tab = open_game()
+  load(tab, "Marigold", leaning_load)
+  expect survey(tab)[0] == "2.8° left" and said(tab) == "297 in, 73 spilled. {refusal_warning}"
+  expect looks_alarming(tab) and is_highlighted(tab)
+  work(tab, ["Trim and sail 2 h"])
+  expect tab.texts(css(".refusal")) == ["Departure refused: she leans past the limit."]
+  expect survey(tab)[0] == "3.1° left" and hours(tab) == "4 hours left" and not looks_alarming(tab)
+}
+
+test "so is one whose mark trimming would put under" {
+  set_time_limit(120s)
+  tab = open_game()
+  load(tab, "Marigold", deep_load)
+  expect said(tab).ends_with(refusal_warning)
+  work(tab, ["Trim and sail 3 h"])
+  expect tab.texts(css(".refusal")) == ["Departure refused: her load mark is underwater."]
+  expect hours(tab) == "3 hours left"
 }
 
 fn pour_from(edit berth: Berth, aim: Aim) {
