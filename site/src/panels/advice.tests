@@ -246,7 +246,7 @@ fn wait_for(edit berth: Berth) {
   while berth.voyage.is_moving() { berth.advance() }
 }
 
-// The player may fiddle with the spout, and let time pass, before declaring her ready.
+// The player may fiddle with the spout, and let time pass, before pressing either button.
 fn expect_true_advice(take berth: Berth, idle_aim: Aim) {
   text = advice(berth.voyage, berth.forecast)
   has_order = berth.voyage.cargo.aboard() >= berth.voyage.job.goals.order
@@ -254,9 +254,18 @@ fn expect_true_advice(take berth: Berth, idle_aim: Aim) {
   berth.advance()
   expect advice(berth.voyage, berth.forecast) == text
 
+  var trimmed = copy berth
+  trimmed.trim_and_sail()
+  can_trim = trimmed.is_casting_off
+  wait_for(edit trimmed)
+
   berth.declare_ready()
   if has_order { wait_for(edit berth) }
-  expect text.ends_with("She's fit to sail.") == (has_order and berth.voyage.phase == :arrived)
+  is_fit = has_order and berth.voyage.phase == :arrived
+  expect text.ends_with("She's fit to sail.")
+    == (is_fit and (not can_trim or trimmed.voyage.phase == :arrived))
+  expect text.ends_with(loss_warning) == (is_fit and trimmed.voyage.phase == :lost)
+  expect text.ends_with(refusal_warning) == (is_fit and trimmed.is_refused)
   expect text.ends_with(warning) == (has_order and berth.voyage.phase == :lost)
 }
 
@@ -272,21 +281,7 @@ data Turn {
   idle_aim: Aim,
 }
 
-// Few loads that are drawn from nothing would pass the harbor master, so these begin with one that
-// does. Half are the Heron's, which is the nearest to capsizing.
-test "in any game, a ship that's called fit arrives, and one that's warned of capsizes" (
-  ship: u8,
-  is_heron: Bool,
-  turns: [Turn; 3],
-) {
-  set_time_limit(240s)
-  number = if is_heron { 4 } else { ship % fleet.jobs.size }
-  var berth = Berth(fleet.jobs[number])
-  for (angle, force, tenths) in solutions[number] {
-    pour_from(edit berth, Aim { angle, force, tenths })
-    wait_for(edit berth)
-  }
-
+fn expect_true_advice_throughout(take berth: Berth, turns: [Turn]) {
   holds = berth.voyage.cargo.piles.size
   for turn in turns {
     pour_from(edit berth, aimed_at(berth.voyage, turn.hold % holds, Aim {
@@ -311,4 +306,44 @@ test "in any game, a ship that's called fit arrives, and one that's warned of ca
       expect_true_advice(berth, turn.idle_aim)
     }
   }
+}
+
+fn loaded(number: Int, bursts: [(Int, Int, Int)]) -> Berth {
+  var berth = Berth(fleet.jobs[number])
+  for (angle, force, tenths) in bursts {
+    pour_from(edit berth, Aim { angle, force, tenths })
+    wait_for(edit berth)
+  }
+
+  berth
+}
+
+// Few loads that are drawn from nothing would pass the harbor master, so these begin with one that
+// does. Half are the Heron's, which is the nearest to capsizing.
+test "in any game, a ship that's called fit arrives, and one that's warned of capsizes" (
+  ship: u8,
+  is_heron: Bool,
+  turns: [Turn; 3],
+) {
+  set_time_limit(240s)
+  number = if is_heron { 4 } else { ship % fleet.jobs.size }
+  bursts = solutions[number].map(burst => (Int(burst.0), Int(burst.1), Int(burst.2)))
+  expect_true_advice_throughout(loaded(number, bursts), turns)
+}
+
+type Dribble = Int where 1 <= it <= 2
+
+// Trimming seldom harms those loads. These begin where a few measures decide whether it does.
+test "near a limit, the advice says just what each button would do" (
+  start: u8,
+  turns: [(Turn, Dribble); 2],
+) {
+  set_time_limit(240s)
+  berth = match start % 3 {
+    0 => loaded(4, tender_load)
+    1 => loaded(0, leaning_load)
+    else => loaded(0, deep_load)
+  }
+
+  expect_true_advice_throughout(berth, turns.map(((turn, tenths)) => Turn { ..turn, tenths }))
 }
