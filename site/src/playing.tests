@@ -83,6 +83,7 @@ pub const tender_load = [
 
 // The Marigold passes with either of these. Trimmed, one leans too far and one puts her mark under.
 pub const leaning_load = [(46, 65, 26), (56, 31, 32), (51, 19, 28), (27, 7, 8), (54, 71, 37)]
+
 pub const deep_load = [
   (49, 26, 24), (35, 41, 32), (50, 22, 24), (30, 60, 24), (32, 37, 17), (40, 57, 12),
 ]

@@ -1,6 +1,6 @@
 // A line under the picture that says what the last burst did, and what to do next.
 import ../harbor
-import ../rules/forecast { Forecast }
+import ../rules/forecast { Forecast, Mishap }
 import ../rules/pile { Pile }
 import ../rules/voyage { Voyage }
 
@@ -33,6 +33,12 @@ fn cure_for_lean(voyage: Voyage) -> Text {
   }
 }
 
+table fitness(if_trimmed: Mishap?) -> Str {
+  none           => "She's fit to sail."
+  some(:lost)    => "She's fit to sail, but trimming would lose her."
+  some(:refused) => "She's fit to sail, but trimming would get her refused."
+}
+
 fn next_step(voyage: Voyage, forecast: Forecast?) -> Text {
   shortfall = voyage.job.goals.order - voyage.cargo.aboard()
   if shortfall > voyage.cargo.ashore {
@@ -43,8 +49,8 @@ fn next_step(voyage: Voyage, forecast: Forecast?) -> Text {
     "Her mark is under. Level her, or shovel some out."
   } else if shortfall > 0 {
     "{shortfall.with_commas()} to go."
-  } else if forecast == :arrives {
-    "She's fit to sail."
+  } else if forecast is some(:arrives(if_trimmed)) {
+    fitness(if_trimmed)
   } else {
     "The harbor master will pass her, but the swell would roll her over."
   }
@@ -66,7 +72,7 @@ pub view Advice() {
   <p
     class="advice"
     class.silent={@text.is_empty()}
-    class.warning={harbor.forecast == :capsizes}
+    class.warning={harbor.forecast is some(:capsizes | :arrives(some(_)))}
     role="status"
   >
     {@text}

@@ -33,7 +33,7 @@ pub view Inspection() {
     <div class="departure">
       <button
         id="declare"
-        class.primary={harbor.forecast == :arrives}
+        class.primary={harbor.forecast is some(:arrives(_))}
         aria-disabled={harbor.phase != :moored}
         on.click={harbor.declare_ready()}
       >

@@ -32,12 +32,18 @@ pub type Berth {
     == (@voyage.phase == :moored
       and @voyage.faults().is_empty()
       and @voyage.cargo.aboard() >= @voyage.job.goals.order)
-  // It's made afresh each time that she comes to rest, and kept only while nothing aboard moves.
+  // It only warns of trimming while there's a hold to trim, and an hour to do it.
+  claim if @forecast is some(:arrives(some(_))) {
+    @voyage.gang.hours_left > 0 and @voyage.cargo.piles.count(needs_trim) > 0
+  }
+  // It's made afresh each time that she comes to rest, and kept only while nothing aboard moves and
+  // the gang does no work.
   claim every method {
     if old @voyage.phase == :moored and @voyage.phase == :moored {
       @forecast == old @forecast
         and identical(@voyage.cargo, old @voyage.cargo)
         and identical(@voyage.pose, old @voyage.pose)
+        and identical(@voyage.gang, old @voyage.gang)
     } else {
       @forecast == forecast.of(@voyage)
     }
@@ -84,7 +90,7 @@ spec fn a_tick_later(voyage: Voyage) -> Voyage {
 }
 
 pub fn Berth.advance(edit self) {
-  // The trial crossing is only sailed on the tick that she comes to rest.
+  // The trial crossings are only sailed on the tick that she comes to rest.
   claim forecast.of never called or (old @voyage.phase == :settling and @voyage.phase == :moored)
 
   // Time does nothing new, except to a ship that's casting off as she comes to rest.

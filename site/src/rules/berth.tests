@@ -54,7 +54,7 @@ test "with heaps but no hours, there's no trimming and no sailing" {
   wait_until_still(edit berth)
   before = copy berth
   berth.trim_and_sail()
-  expect berth.forecast == :arrives and not berth.voyage.cargo.piles[2].is_level()
+  expect berth.forecast == :arrives(none) and not berth.voyage.cargo.piles[2].is_level()
   expect berth.price_to_trim_and_sail() is none and berth == before
 }
 
