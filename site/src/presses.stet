@@ -45,12 +45,16 @@ fn press_of(event: Event, place: Place) -> Press {
   Press { place, button: button_name(event.target_element), time: Clock.monotonic() }
 }
 
-// Stops the event if its press is to be ignored. `is_held` is true if the press began earlier.
-fn judge(event: Event, press: Press, is_held: Bool) {
-  @is_ignoring = (is_held and @is_ignoring) or @recent.any(earlier => press.is_stray_after(earlier))
+fn stop_if_ignoring(event: Event) {
   if not @is_ignoring { return }
   event.prevent_default()
   event.stop_immediate_propagation()
+}
+
+// `is_held` is true if the press began earlier.
+fn judge(event: Event, press: Press, is_held: Bool) {
+  @is_ignoring = (is_held and @is_ignoring) or @recent.any(earlier => press.is_stray_after(earlier))
+  stop_if_ignoring(event)
 }
 
 fn remember(press: Press) {
@@ -69,6 +73,7 @@ fn click(event: MouseEvent) {
   press = press_of(event, :spot(event.client_x, event.client_y))
   judge(event, press, is_held: true)
   remember(press)
+  @is_ignoring = false
 }
 
 fn key_down(event: KeyboardEvent) {
@@ -84,4 +89,9 @@ pub fn guard() {
   window.on_pointerdown(event => pointer_down(event), capture: true)
   window.on_click(event => click(event), capture: true)
   window.on_keydown(event => key_down(event), capture: true)
+}
+
+// A slider jumps to a finger as it lands. Stopping that everywhere would stop swipes too.
+pub fn guard_slider(slider: HTMLElement) {
+  slider.on_touchstart(event => stop_if_ignoring(event), passive: false)
 }

@@ -77,6 +77,19 @@ test "a second tap on Trim and sail doesn't pour" {
   expect shifted(tab).is_near(48.0, 5.0)
 }
 
+test "a second tap doesn't move a slider that has come under it, and a later one does" {
+  set_time_limit(120s)
+  tab = open_phone()
+  load_marigold(tab)
+  scroll(tab, "Trim and sail 3 h", 385.0)
+  spot = middle(tab, "Trim and sail 3 h")
+  for is_moved in [false, false, true] {
+    tap_at(tab, spot)
+    expect (tab.value("Force") != "36") == is_moved
+    wait(700ms)
+  }
+}
+
 test "after a second tap in the Fleet, the question waits for its answer" {
   set_time_limit(120s)
   gap = each(150ms, 450ms, 600ms, 700ms, 900ms)

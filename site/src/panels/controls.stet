@@ -1,6 +1,8 @@
 // The spout's three settings, and the button that opens it.
+import browser
 import icons { Icon }
 import ../harbor
+import ../presses
 import ../rules/spout { Aim }
 
 live target = match harbor.arc?.landing {
@@ -78,6 +80,7 @@ view Dial(name: Str, reading: Str, low: Int, high: Int, setting: Int, on.turn: I
       max={high}
       aria-disabled={not harbor.can_aim}
       value={setting}
+      on.mount={presses.guard_slider(element)}
       on.input={on.turn(value)}
       on.keydown={if event.key.starts_with("Arrow") { event.stop_propagation() }}
     />
