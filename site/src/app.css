@@ -61,7 +61,3 @@ aside { grid-template-rows: 1fr auto auto; align-self: start; min-height: min(10
     gap: 0.4rem;
   }
 }
-
-@media (height < 30rem) and (aspect-ratio > 4/3) and (width < 46rem) {
-  .wide-only { display: none }
-}
