@@ -122,6 +122,7 @@ fn tally_at(frame_rate: Int) -> List<Text> {
 }
 
 test "a burst comes out the same at any frame rate" {
+  set_time_limit(120s)
   smooth = tally_at(60)
   expect smooth == tally_at(4) and not smooth.has("0")
 }

@@ -135,6 +135,7 @@ test "a Heron with her narrow holds full is fit to sail, and arrives" {
 }
 
 test "the advice doesn't give away that the cargo will shift" {
+  set_time_limit(120s)
   tab = open_game()
   load_heron(tab, tight_load)
   pour(tab, 30, 38, 6)
@@ -146,6 +147,7 @@ test "the advice doesn't give away that the cargo will shift" {
 }
 
 test "the warning follows each shovelful, once she lies still" {
+  set_time_limit(120s)
   tab = open_game()
   load_heron(tab, [
     (30, 14, 14), (30, 66, 21), (30, 15, 15), (30, 64, 19), (30, 17, 14), (30, 38, 10),

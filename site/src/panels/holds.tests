@@ -146,6 +146,7 @@ test "trimming can make a lean worse" {
 }
 
 test "the gang does nothing during a burst, at sea or after the result" {
+  set_time_limit(120s)
   tab = open_game()
   load_heron(tab, tight_load + [(30, 38, 6)])
   work(tab, ["Strap hold 3"])

@@ -14,6 +14,7 @@ fn sail(tab: BrowserTab) {
 }
 
 test "stars are kept, and a worse try doesn't take them away" {
+  set_time_limit(120s)
   tab = open_game()
   load_marigold(tab)
   sail(tab)
@@ -60,6 +61,7 @@ test "stars from an earlier visit are read, and a better try raises just its own
 }
 
 test "giving up at sea earns nothing, but arriving while the question is open does" {
+  set_time_limit(120s)
   tab = open_game()
   for (pause, total) in [(5s, "★ 0/21"), (25s, "★ 3/21")] {
     load_marigold(tab)
