@@ -1,5 +1,5 @@
 import test_tabs { BrowserTab, css, wait }
-import ./playing { aim, dials, numbers, open_game, pour, tally }
+import ./playing { aim, choose, dials, numbers, open_game, pour, tally }
 
 with test_tabs
 
@@ -99,16 +99,14 @@ test "the forces' arrows are in line when the ship is at rest" {
 test "the page fits a phone, even with five holds" {
   tab = open_game()
   tab.resize(360, 740)
-  tab.click(css("#fleet"))
-  tab.click("Empress, 0 stars")
+  choose(tab, "Empress, 0 stars")
   expect not tab.overflows_horizontally(css("html"))
 }
 
 test "on a phone, a refusal is scrolled into view" {
   tab = open_game()
   tab.resize(360, 600)
-  tab.click(css("#fleet"))
-  tab.click("Crooked Meg, 0 stars")
+  choose(tab, "Crooked Meg, 0 stars")
   tab.click("Declare her ready")
   expect tab.bounding_box(css(".refusal")).y >= 0.0
 }

@@ -1,9 +1,8 @@
 // Measures the page in a real browser.
 import test_tabs { BoundingBox, BrowserTab, css, wait }
-import ./playing {
-  aim, is_inside, load, load_heron, load_marigold, loose_load, open_game, tight_load,
-}
+import ./playing { aim, choose, is_inside, load, load_marigold, open_game, pour }
 import ./rules/fleet
+import ./rules/recordings { empress_load, loose_load, sinking_load, tight_load }
 import ./rules/score { Verdict }
 
 with test_tabs
@@ -58,7 +57,7 @@ test "in a short window, the result shows whole" {
   tab = open_finished_game()
   tab.resize(1280, 560)
   for headline in ["The cargo held", "She capsized"] {
-    if headline == "The cargo held" { load_marigold(tab) } else { load_heron(tab, loose_load) }
+    if headline == "The cargo held" { load_marigold(tab) } else { load(tab, loose_load) }
     tab.click("Declare her ready")
     wait(25s)
     expect tab.is_visible(headline)
@@ -90,10 +89,10 @@ test "in any window, every result shows whole" {
   tab = open_finished_game()
   match verdict {
     :held => load_marigold(tab)
-    :shifted => load_heron(tab, tight_load + [(30, 38, 6)])
-    :short => load_heron(tab, [])
-    :capsized => load_heron(tab, loose_load)
-    :swamped => load_heron(tab, [(30, 68, 20), (30, 64, 23), (30, 48, 60)])
+    :shifted => load(tab, tight_load.and_then(30, 38, 6))
+    :short => choose(tab, "Heron, 1 star")
+    :capsized => load(tab, loose_load)
+    :swamped => load(tab, sinking_load)
   }
 
   if verdict != :swamped { tab.click("Declare her ready") }
@@ -110,7 +109,7 @@ test "in any window, every result shows whole" {
 test "each ship's name is on her pennant, clear of her mast and funnel" {
   tab = open_game()
   for job in fleet.jobs {
-    load(tab, job.name, [])
+    choose(tab, "{job.name}, 0 stars")
     name = tab.bounding_box(css(".scene .ship-name"))
     expect is_inside(name, tab.bounding_box(css(".scene .pennant")))
     if job.ship.fittings.is_empty() { continue }
@@ -122,7 +121,7 @@ test "on a phone, the order and the amounts show with the picture and Pour" {
   tab = open_game()
   expect not tab.is_visible(css(".glance"))
   tab.resize(390, 800)
-  load(tab, "Empress", [(30, 47, 47), (45, 100, 3)])
+  load(tab, empress_load.first(1).and_then(45, 100, 3))
   expect tab.texts(css(".glance dt")) == ["Order", "Aboard", "Spilled"]
   expect tab.texts(css(".glance dd")) == ["2,200", "470", "30"]
   screen = BoundingBox { x: 0.0, y: 0.0, width: 390.0, height: 800.0 }
@@ -138,7 +137,8 @@ test "on a phone, the order and the amounts show with the picture and Pour" {
 test "in any window, the gang's buttons have room for their words" {
   set_time_limit(120s)
   tab = open_game()
-  load(tab, "Empress", [(30, 47, 10)])
+  choose(tab, "Empress, 0 stars")
+  pour(tab, 30, 47, 10)
   tab.click("Strap hold 3")
   for width in widths {
     for height in heights {
@@ -185,7 +185,7 @@ test "on a phone, Trim and sail scrolls to the picture, unless it's dimmed" {
 test "on a laptop, the Empress's holds are in one row, and she can be declared without scrolling" {
   tab = open_game()
   tab.resize(1366, 680)
-  load(tab, "Empress", [])
+  choose(tab, "Empress, 0 stars")
   holds = tab.bounding_boxes(css(".hold"))
   expect holds.size == 5 and holds.all(hold => hold.y == holds[0].y and hold.y < 640.0)
   screen = BoundingBox { x: 0.0, y: 0.0, width: 1366.0, height: 680.0 }

@@ -1,9 +1,8 @@
 // Plays in windows that are too low for the picture to have their whole width.
 import random
 import test_tabs { BoundingBox, BrowserTab, css, wait }
-import ./playing {
-  dials, is_inside, load, load_heron, loose_load, on_page, open_game, open_phone, pour,
-}
+import ./playing { choose, dials, is_inside, load, on_page, open_game, open_phone, pour }
+import ./rules/recordings { loose_load }
 
 with test_tabs
 
@@ -121,7 +120,8 @@ test "in any window, the answer to a declaration shows with the whole picture an
   set_time_limit(240s)
   (ship, force, has_touch) = each(("Marigold", 15, true), ("Empress", 72, false))
   tab = if has_touch { open_phone() } else { open_game() }
-  load(tab, ship, [(30, force, 40)])
+  choose(tab, "{ship}, 0 stars")
+  pour(tab, 30, force, 40)
   var cramped = List<(Int, Int)>()
   for screen in any_screens(has_touch) {
     tab.resize(screen.width, screen.height)
@@ -145,7 +145,7 @@ test "in any window, the answer to a declaration shows with the whole picture an
 test "in any window, a result fits on the screen" {
   set_time_limit(240s)
   tab = open_phone()
-  load_heron(tab, loose_load)
+  load(tab, loose_load)
   tab.click("Declare her ready")
   wait(25s)
   expect tab.is_visible("She capsized")

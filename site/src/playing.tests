@@ -1,5 +1,6 @@
 // Steps and readings that the page's tests share.
 import test_tabs { BoundingBox, BrowserTab, css, open_blank_tab, open_tab, wait }
+import ./rules/recordings { Load, usual_load }
 
 pub fn open_game() -> BrowserTab { made_quick(open_tab("/")) }
 
@@ -32,19 +33,23 @@ pub fn pour(tab: BrowserTab, angle: Int, force: Int, tenths: Int) {
   wait(20s)
 }
 
-// Puts 400 measures in each of the Marigold's holds.
-pub fn load_marigold(tab: BrowserTab) {
-  for force in [15, 58, 36] { pour(tab, 30, force, 40) }
-}
-
-// Each burst is an angle, a force and tenths of a second.
-pub fn load(tab: BrowserTab, ship: Str, bursts: [(Int, Int, Int)]) {
-  tab.click(css("#fleet"))
-  tab.click(css(".ships button", showing: ship))
+pub fn pour_all(tab: BrowserTab, bursts: [(Int, Int, Int)]) {
   for (angle, force, tenths) in bursts { pour(tab, angle, force, tenths) }
 }
 
-pub fn load_heron(tab: BrowserTab, bursts: [(Int, Int, Int)]) { load(tab, "Heron", bursts) }
+// She's the first ship, so she's at the quay already.
+pub fn load_marigold(tab: BrowserTab) { pour_all(tab, usual_load.bursts) }
+
+// Presses a ship's tile in the Fleet, such as "Heron, 0 stars".
+pub fn choose(tab: BrowserTab, tile: Str) {
+  tab.click(css("#fleet"))
+  tab.click(tile)
+}
+
+pub fn load(tab: BrowserTab, recorded: Load) {
+  choose(tab, css(".ships button", showing: recorded.job.name))
+  pour_all(tab, recorded.bursts)
+}
 
 // Presses each of the gang's buttons, and waits for the ship to settle after it.
 pub fn work(tab: BrowserTab, buttons: [Str]) {
@@ -60,39 +65,6 @@ pub fn press_dimmed(tab: BrowserTab, button: Str) {
   tab.pointer_down()
   tab.pointer_up()
 }
-
-// These leave 330, 300 and 210 in the Heron's holds. She passes her survey, and capsizes.
-pub const loose_load = [(30, 14, 14), (30, 66, 21), (40, 20, 11), (40, 42, 30), (40, 17, 8)]
-
-// These leave her 50 short of her order, and she capsizes too.
-pub const short_load = [(30, 14, 14), (30, 66, 21), (40, 20, 11), (40, 42, 24), (40, 17, 7)]
-
-// These leave 430 in each of her narrow holds, and earn three stars.
-pub const tight_load = [(30, 14, 14), (30, 66, 21), (30, 15, 15), (30, 64, 22), (30, 17, 14)]
-
-// These leave 420, 90 and 400. She capsizes unless the gang works on her.
-pub const slack_load = [
-  (30, 14, 14), (30, 66, 21), (30, 15, 15), (30, 64, 19), (30, 17, 13), (30, 38, 9),
-]
-
-// These leave 432, 89 and 421. She arrives as she lies, and capsizes if she's trimmed.
-pub const tender_load = [
-  (56, 59, 3), (26, 73, 13), (21, 29, 9), (28, 21, 14), (45, 65, 8), (47, 43, 7), (54, 71, 4),
-  (22, 17, 16), (44, 63, 1), (48, 65, 3), (41, 61, 8), (38, 63, 6), (35, 13, 2), (57, 31, 3),
-]
-
-// The Marigold passes with either of these. Trimmed, one leans too far and one puts her mark under.
-pub const leaning_load = [(46, 65, 26), (56, 31, 32), (51, 19, 28), (27, 7, 8), (54, 71, 37)]
-
-pub const deep_load = [
-  (49, 26, 24), (35, 41, 32), (50, 22, 24), (30, 60, 24), (32, 37, 17), (40, 57, 12),
-]
-
-// These leave 636, 80 and 634 in the Puffin's holds.
-pub const puffin_load = [(40, 20, 34), (35, 63, 34), (30, 63, 30), (45, 23, 30), (35, 39, 8)]
-
-// These leave 1,520 in the Curlew's first and last holds.
-pub const curlew_load = [(45, 16, 31), (45, 61, 45), (45, 16, 31), (45, 58, 45)]
 
 // The measures that are aboard, spilled and ashore.
 pub fn tally(tab: BrowserTab) -> List<Text> { tab.texts(css(".tally dd")) }

@@ -2,9 +2,10 @@
 import random
 import test_tabs { BrowserTab, becomes_true, css, wait }
 import ./playing {
-  advice, aim, curlew_load, hours, load, load_marigold, logbook, number_in, on_page, open_game,
-  open_phone, pour, tally,
+  advice, aim, hours, load, load_marigold, logbook, number_in, on_page, open_game, open_phone, pour,
+  tally,
 }
+import ./rules/recordings { curlew_load }
 
 with test_tabs
 
@@ -38,7 +39,7 @@ fn shifted(tab: BrowserTab) -> F64 { number_in(tab.texts(css(".result"))[1]) }
 test "a double-click on Strap leaves the hold strapped" {
   set_time_limit(120s)
   tab = open_game()
-  load(tab, "Curlew", curlew_load)
+  load(tab, curlew_load)
   tab.double_click("Strap hold 1")
   wait(20s)
   expect hours(tab) == "1 hour left" and logbook(tab)[4..] == ["Strapped hold 1"]
@@ -51,7 +52,7 @@ test "a second click on Strap cuts the straps only once a second has passed" {
   set_time_limit(120s)
   (gap, is_cut) = each((990ms, false), (1s, true), (1500ms, true))
   tab = open_game()
-  load(tab, "Curlew", curlew_load[..1])
+  load(tab, curlew_load.first(1))
   spot = middle(tab, "Strap hold 1")
   click_at(tab, spot)
   wait(gap)

@@ -1,5 +1,5 @@
 import test_tabs { BrowserTab, css, wait }
-import ./playing { load_marigold, open_game, pour }
+import ./playing { choose, load_marigold, open_game, pour }
 
 with test_tabs
 
@@ -44,8 +44,7 @@ test "whatever becomes of the list of bests, a ship keeps the most stars that sh
   }
 
   // Two stars are more than the list now has, but fewer than she has earned.
-  tab.click(css("#fleet"))
-  tab.click("Marigold, 3 stars")
+  choose(tab, "Marigold, 3 stars")
   pour(tab, 45, 100, 11)
   win_marigold(tab)
   expect tab.count(css(".earned")) == 2

@@ -1,5 +1,6 @@
 import test_tabs { css, wait }
-import ./playing { load_marigold, open_game, pour }
+import ./playing { load, load_marigold, open_game, pour }
+import ./rules/recordings { sinking_load }
 
 test "muting part way through upsets nothing, and is remembered" with test_tabs {
   set_time_limit(120s)
@@ -79,7 +80,7 @@ test "whenever the tab is hidden, the sound waits for it" with test_tabs, Sounds
 
 test "a ship that sinks is heard to flood" with test_tabs, Sounds = Silence {} {
   tab = open_game()
-  for button in ["Mute", css("#fleet"), "Heron, 0 stars"] { tab.click(button) }
-  for (force, tenths) in [(68, 20), (64, 23), (48, 60)] { pour(tab, 30, force, tenths) }
+  tab.click("Mute")
+  load(tab, sinking_load)
   expect heard().filter(sound => sound != :hiss) == [:flood]
 }

@@ -1,9 +1,10 @@
 // Plays the button that trims her and sails, from the press to the result.
 import test_tabs { BrowserTab, css, wait }
 import ./playing {
-  advice, aim, curlew_load, hours, load, load_heron, load_marigold, loads, logbook, loose_load,
-  number_in, open_game, pour, press_dimmed, puffin_load, slack_load, survey, tally, work,
+  advice, aim, hours, load, load_marigold, loads, logbook, number_in, open_game, pour, pour_all,
+  press_dimmed, survey, tally, work,
 }
+import ./rules/recordings { curlew_load, loose_load, puffin_load, slack_load, usual_load }
 
 with test_tabs
 
@@ -22,7 +23,7 @@ fn expect_at_the_quay(tab: BrowserTab) {
 
 fn open_curlew() -> BrowserTab {
   tab = open_game()
-  load(tab, "Curlew", curlew_load)
+  load(tab, curlew_load)
   tab
 }
 
@@ -69,9 +70,9 @@ test "a strapped hold is left as it is" {
 test "the last hour goes to the wider of two heaps" {
   set_time_limit(120s)
   tab = open_game()
-  load(tab, "Curlew", curlew_load[..1])
+  load(tab, curlew_load.first(1))
   work(tab, ["Strap hold 1", "Cut straps on hold 1"])
-  for (angle, force, tenths) in curlew_load[1..] { pour(tab, angle, force, tenths) }
+  pour_all(tab, curlew_load.bursts[1..])
   expect hours(tab) == "1 hour left"
   expect not tab.is_disabled("Trim hold 1") and not tab.is_disabled("Trim hold 3")
   tab.click("Trim and sail 1 h")
@@ -82,7 +83,7 @@ test "the last hour goes to the wider of two heaps" {
 test "of two holds that are equally wide, the last hour goes to the lower number" {
   set_time_limit(120s)
   tab = open_game()
-  load(tab, "Puffin", puffin_load)
+  load(tab, puffin_load)
   work(tab, ["Strap hold 2"])
   tab.click("Trim and sail 1 h")
   expect_result(tab, "0 hours left", shifted: 28.0, stars: 3)
@@ -92,7 +93,7 @@ test "of two holds that are equally wide, the last hour goes to the lower number
 test "a warning of a capsize doesn't stop her" {
   set_time_limit(120s)
   tab = open_game()
-  load_heron(tab, slack_load)
+  load(tab, slack_load)
   expect advice(tab).ends_with("would roll her over.")
   tab.click("Trim and sail 3 h")
   expect_result(tab, "3 hours left", shifted: 95.0, stars: 0)
@@ -101,7 +102,7 @@ test "a warning of a capsize doesn't stop her" {
 
 test "if the trims leave her leaning, she's refused" {
   tab = open_game()
-  load_heron(tab, loose_load)
+  load(tab, loose_load)
   tab.click("Trim and sail 3 h")
   expect_at_the_quay(tab)
   expect tab.texts(css(".refusal")) == ["Departure refused: she leans past the limit."]
@@ -169,7 +170,7 @@ fn expect_dimmed(tab: BrowserTab) {
 test "it's dimmed until her order is aboard, and once there's nothing to trim" {
   tab = open_game()
   expect_dimmed(tab)
-  for force in [15, 58] { pour(tab, 30, force, 40) }
+  pour_all(tab, usual_load.bursts[..2])
   expect_dimmed(tab)
   aim(tab, 30, 36, 40)
   tab.click("Pour 400")

@@ -1,12 +1,12 @@
 import test_tabs { BrowserTab, css, wait }
-import ../playing {
-  deep_load, hours, leaning_load, load, load_heron, loose_load, open_game, pour, short_load, survey,
-  tender_load, tight_load, work,
-}
+import ../playing { hours, load, load_marigold, open_game, pour, survey, work }
 import ../rules/berth { Berth }
 import ../rules/fleet
 import ../rules/gang { Work }
-import ../rules/samples { aimed_at, pour_into, run_out, solutions }
+import ../rules/recordings {
+  deep_load, leaning_load, loose_load, short_load, slack_load, solutions, tender_load, tight_load,
+}
+import ../rules/samples { aimed_at, loaded, pour_from, pour_into, run_out, wait_until_still }
 import ../rules/spout { Aim }
 
 with test_tabs
@@ -37,7 +37,7 @@ test "the advice says when the order can no longer be filled" {
 
 test "once the silo is empty, the advice for a lean is to shovel" {
   tab = open_game()
-  for force in [15, 58, 36] { pour(tab, 30, force, 40) }
+  load_marigold(tab)
   pour(tab, 30, 14, 20)
   pour(tab, 45, 100, 60)
   expect said(tab) == "0 in, 600 spilled. She leans left, so shovel some out on that side."
@@ -45,7 +45,7 @@ test "once the silo is empty, the advice for a lean is to shovel" {
 
 test "the advice for a lean doesn't send grain or a shovel to a strapped hold" {
   tab = open_game()
-  load_heron(tab, [(30, 14, 14), (30, 66, 3)])
+  load(tab, tight_load.first(1).and_then(30, 66, 3))
   expect said(tab) == "30 in, 0 spilled. She leans left, and needs weight on the right."
   work(tab, ["Strap hold 3"])
   expect said(tab) == "30 in, 0 spilled. She leans left, so shovel some out on that side."
@@ -56,7 +56,7 @@ test "the advice for a lean doesn't send grain or a shovel to a strapped hold" {
 
 test "once the silo is empty, the advice for a strapped low side is to cut and shovel" {
   tab = open_game()
-  for force in [15, 58, 36] { pour(tab, 30, force, 40) }
+  load_marigold(tab)
   pour(tab, 30, 14, 20)
   pour(tab, 45, 100, 60)
   work(tab, ["Strap hold 1"])
@@ -108,7 +108,7 @@ fn is_highlighted(tab: BrowserTab) -> Bool { tab.count(css("#declare.primary")) 
 
 test "a ship that would capsize is warned of, and still sails with no question" {
   tab = open_game()
-  load_heron(tab, loose_load)
+  load(tab, loose_load)
   expect loads(tab) == ["330", "300", "210"]
   expect said(tab) == "80 in, 0 spilled. {warning}"
   expect looks_alarming(tab) and not is_highlighted(tab)
@@ -126,7 +126,7 @@ fn sail(tab: BrowserTab) {
 
 test "a Heron with her narrow holds full is fit to sail, and arrives" {
   tab = open_game()
-  load_heron(tab, tight_load)
+  load(tab, tight_load)
   expect loads(tab) == ["430", "0", "430"] and said(tab) == "140 in, 0 spilled. She's fit to sail."
   expect is_highlighted(tab) and not looks_alarming(tab)
   sail(tab)
@@ -137,7 +137,7 @@ test "a Heron with her narrow holds full is fit to sail, and arrives" {
 test "the advice doesn't give away that the cargo will shift" {
   set_time_limit(120s)
   tab = open_game()
-  load_heron(tab, tight_load)
+  load(tab, tight_load)
   pour(tab, 30, 38, 6)
   expect loads(tab) == ["430", "60", "430"] and said(tab) == "60 in, 0 spilled. She's fit to sail."
   expect is_highlighted(tab) and not looks_alarming(tab)
@@ -149,9 +149,7 @@ test "the advice doesn't give away that the cargo will shift" {
 test "the warning follows each shovelful, once she lies still" {
   set_time_limit(120s)
   tab = open_game()
-  load_heron(tab, [
-    (30, 14, 14), (30, 66, 21), (30, 15, 15), (30, 64, 19), (30, 17, 14), (30, 38, 10),
-  ])
+  load(tab, slack_load.first(4).and_then(30, 17, 14).and_then(30, 38, 10))
   for left in ["100", "75", "50"] {
     expect loads(tab) == ["430", left, "400"] and said(tab) == "100 in, 0 spilled. {warning}"
     expect looks_alarming(tab) and not is_highlighted(tab)
@@ -170,7 +168,7 @@ test "the warning follows each shovelful, once she lies still" {
 
 test "a ship that would be refused hears about her lean, and not the swell" {
   tab = open_game()
-  load_heron(tab, tight_load)
+  load(tab, tight_load)
   pour(tab, 30, 38, 8)
   expect tab.texts(css(".fault dd")) == ["2.2° right"]
   expect said(tab) == "80 in, 0 spilled. She leans right, and needs weight on the left."
@@ -181,7 +179,7 @@ test "a ship that would be refused hears about her lean, and not the swell" {
 
 test "a ship that's short of her order isn't warned, though she would capsize" {
   tab = open_game()
-  load_heron(tab, short_load)
+  load(tab, short_load)
   expect said(tab) == "70 in, 0 spilled. 50 to go."
   expect not looks_alarming(tab) and not is_highlighted(tab)
   tab.click("Declare her ready")
@@ -192,7 +190,7 @@ test "a ship that's short of her order isn't warned, though she would capsize" {
 
 test "a warning doesn't carry over to a fresh start" {
   tab = open_game()
-  load_heron(tab, loose_load)
+  load(tab, loose_load)
   tab.click("Start over")
   tab.click("Give up")
   expect said(tab).starts_with("She needs 820") and not looks_alarming(tab)
@@ -205,7 +203,7 @@ test "a fit ship that trimming would capsize is warned of, and either button sti
   set_time_limit(180s)
   is_trimmed = each(false, true)
   tab = open_game()
-  load_heron(tab, tender_load)
+  load(tab, tender_load)
   expect said(tab) == "22 in, 8 spilled. {loss_warning}"
   expect looks_alarming(tab) and is_highlighted(tab)
   tab.click(if is_trimmed { "Trim and sail 2 h" } else { "Declare her ready" })
@@ -220,7 +218,7 @@ test "a fit ship that trimming would capsize is warned of, and either button sti
 test "a fit ship that trimming would leave leaning is warned of, and her hours stay spent" {
   set_time_limit(120s)
   tab = open_game()
-  load(tab, "Marigold", leaning_load)
+  load(tab, leaning_load)
   expect survey(tab)[0] == "2.8° left" and said(tab) == "297 in, 73 spilled. {refusal_warning}"
   expect looks_alarming(tab) and is_highlighted(tab)
   work(tab, ["Trim and sail 2 h"])
@@ -231,21 +229,11 @@ test "a fit ship that trimming would leave leaning is warned of, and her hours s
 test "so is one whose mark trimming would put under" {
   set_time_limit(120s)
   tab = open_game()
-  load(tab, "Marigold", deep_load)
+  load(tab, deep_load)
   expect said(tab).ends_with(refusal_warning)
   work(tab, ["Trim and sail 3 h"])
   expect tab.texts(css(".refusal")) == ["Departure refused: her load mark is underwater."]
   expect hours(tab) == "3 hours left"
-}
-
-fn pour_from(edit berth: Berth, aim: Aim) {
-  berth.set_aim(aim)
-  berth.pour()
-  while berth.voyage.phase == :pouring { berth.advance() }
-}
-
-fn wait_for(edit berth: Berth) {
-  while berth.voyage.is_moving() { berth.advance() }
 }
 
 // The player may fiddle with the spout, and let time pass, before pressing either button.
@@ -259,10 +247,10 @@ fn expect_true_advice(take berth: Berth, idle_aim: Aim) {
   var trimmed = copy berth
   trimmed.trim_and_sail()
   can_trim = trimmed.is_casting_off
-  wait_for(edit trimmed)
+  wait_until_still(edit trimmed)
 
   berth.declare_ready()
-  if has_order { wait_for(edit berth) }
+  if has_order { wait_until_still(edit berth) }
   is_fit = has_order and berth.voyage.phase == :arrived
   expect text.ends_with("She's fit to sail.")
     == (is_fit and (not can_trim or trimmed.voyage.phase == :arrived))
@@ -292,32 +280,22 @@ fn expect_true_advice_throughout(take berth: Berth, turns: [Turn]) {
     }))
 
     if not turn.is_hurried {
-      wait_for(edit berth)
+      wait_until_still(edit berth)
       expect_true_advice(berth, turn.idle_aim)
     }
 
     if turn.shoveled_hold is some(hold) {
       berth.shovel_out(hold % holds)
-      wait_for(edit berth)
+      wait_until_still(edit berth)
       expect_true_advice(berth, turn.idle_aim)
     }
 
     if turn.work is some((hold, chosen)) {
       berth.work_on(hold % holds, chosen)
-      wait_for(edit berth)
+      wait_until_still(edit berth)
       expect_true_advice(berth, turn.idle_aim)
     }
   }
-}
-
-fn loaded(number: Int, bursts: [(Int, Int, Int)]) -> Berth {
-  var berth = Berth(fleet.jobs[number])
-  for (angle, force, tenths) in bursts {
-    pour_from(edit berth, Aim { angle, force, tenths })
-    wait_for(edit berth)
-  }
-
-  berth
 }
 
 // Few loads that are drawn from nothing would pass the harbor master, so these begin with one that
@@ -328,9 +306,8 @@ test "in any game, a ship that's called fit arrives, and one that's warned of ca
   turns: [Turn; 3],
 ) {
   set_time_limit(240s)
-  number = if is_heron { 4 } else { ship % fleet.jobs.size }
-  bursts = solutions[number].map(burst => (Int(burst.0), Int(burst.1), Int(burst.2)))
-  expect_true_advice_throughout(loaded(number, bursts), turns)
+  start = if is_heron { tight_load } else { solutions[ship % solutions.size] }
+  expect_true_advice_throughout(loaded(start), turns)
 }
 
 type Dribble = Int where 1 <= it <= 2
@@ -342,9 +319,9 @@ test "near a limit, the advice says just what each button would do" (
 ) {
   set_time_limit(240s)
   berth = match start % 3 {
-    0 => loaded(4, tender_load)
-    1 => loaded(0, leaning_load)
-    else => loaded(0, deep_load)
+    0 => loaded(tender_load)
+    1 => loaded(leaning_load)
+    else => loaded(deep_load)
   }
 
   expect_true_advice_throughout(berth, turns.map(((turn, tenths)) => Turn { ..turn, tenths }))

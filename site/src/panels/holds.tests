@@ -1,8 +1,9 @@
 import test_tabs { BrowserTab, css, wait }
 import ../playing {
-  advice, aim, hours, load, load_heron, load_marigold, loads, loose_load, number_in, numbers,
-  open_game, pour, press_dimmed, puffin_load, shares, slack_load, survey, tally, tight_load, work,
+  advice, aim, hours, load, load_marigold, loads, number_in, numbers, open_game, pour, press_dimmed,
+  shares, survey, tally, work,
 }
+import ../rules/recordings { loose_load, puffin_load, slack_load, tight_load }
 
 with test_tabs
 
@@ -98,7 +99,7 @@ test "a strapped hold takes no grain and gives none, until its straps are cut" {
 
 test "the gang's last hour wins the Puffin her third star" {
   tab = open_game()
-  load(tab, "Puffin", puffin_load)
+  load(tab, puffin_load)
   expect loads(tab) == ["636", "80", "634"]
   expect tab.texts(css(".price")) == ["1 h", "4 h", "1 h", "5 h", "1 h", "4 h"]
   work(tab, ["Strap hold 2", "Trim hold 1"])
@@ -111,7 +112,7 @@ test "the gang's last hour wins the Puffin her third star" {
 
 test "the gang saves a Heron that would have capsized" {
   tab = open_game()
-  load_heron(tab, slack_load)
+  load(tab, slack_load)
   expect loads(tab) == ["420", "90", "400"] and advice(tab).ends_with("would roll her over.")
   expect tab.texts(css(".price"))[3] == "8 h"
   expect_no_effect(tab, "Strap hold 2")
@@ -124,7 +125,7 @@ test "the gang saves a Heron that would have capsized" {
 
 test "trimming can cure a lean, and the refusal goes at once" {
   tab = open_game()
-  load_heron(tab, tight_load + [(30, 38, 8)])
+  load(tab, tight_load.and_then(30, 38, 8))
   tab.click("Declare her ready")
   expect survey(tab)[0] == "2.2° right" and tab.count(css(".refusal")) == 1
   tab.click("Trim hold 2")
@@ -137,7 +138,7 @@ test "trimming can cure a lean, and the refusal goes at once" {
 
 test "trimming can make a lean worse" {
   tab = open_game()
-  load_heron(tab, loose_load)
+  load(tab, loose_load)
   expect survey(tab)[0] == "1.4° left"
   work(tab, ["Trim hold 2"])
   expect number_in(survey(tab)[0]).is_near(5.8, 0.3) and survey(tab)[0].ends_with("left")
@@ -148,7 +149,7 @@ test "trimming can make a lean worse" {
 test "the gang does nothing during a burst, at sea or after the result" {
   set_time_limit(120s)
   tab = open_game()
-  load_heron(tab, tight_load + [(30, 38, 6)])
+  load(tab, tight_load.and_then(30, 38, 6))
   work(tab, ["Strap hold 3"])
   buttons = ["Strap hold 1", "Trim hold 2", "Cut straps on hold 3"]
   expect not buttons.any(button => tab.is_disabled(button))

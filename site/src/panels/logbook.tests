@@ -1,5 +1,6 @@
 import test_tabs { BrowserTab, css, wait }
-import ../playing { curlew_load, load, load_marigold, open_game, pour, work }
+import ../playing { choose, load, load_marigold, open_game, pour, work }
+import ../rules/recordings { curlew_load }
 
 test "the logbook lists each burst with what became of it" with test_tabs {
   tab = open_game()
@@ -16,8 +17,7 @@ test "the logbook lists each burst with what became of it" with test_tabs {
 
 test "each burst is listed with the wind that it met" with test_tabs {
   tab = open_game()
-  tab.click(css("#fleet"))
-  tab.click("Empress, 0 stars")
+  choose(tab, "Empress, 0 stars")
   for _ in 0..2 { pour(tab, 45, 45, 1) }
   tab.click("Logbook")
   expect tab.texts(css(".logbook td:nth-child(5)")) == ["← 4 kn", "5 kn →"]
@@ -69,7 +69,7 @@ test "on a phone, every burst and trim shows whole, with no scrolling sideways" 
   set_time_limit(120s)
   tab = open_game()
   tab.resize(390, 800)
-  load(tab, "Curlew", curlew_load)
+  load(tab, curlew_load)
   tab.click("Trim and sail 2 h")
   wait(30s)
   tab.click("Logbook")
@@ -90,7 +90,8 @@ test "on a phone, every burst and trim shows whole, with no scrolling sideways" 
 test "in any window, the widest entries show whole" with test_tabs {
   set_time_limit(120s)
   tab = open_game()
-  load(tab, "Kittiwake", [(30, 26, 45)])
+  choose(tab, "Kittiwake, 0 stars")
+  pour(tab, 30, 26, 45)
   work(tab, ["Strap hold 2", "Cut straps on hold 2"])
 
   // The sixth burst meets her strongest wind.

@@ -1,7 +1,7 @@
 import test_tabs { css, wait }
-import ../playing {
-  load, load_heron, load_marigold, loose_load, open_game, pour, puffin_load, shares, short_load,
-  slack_load, tally,
+import ../playing { load, load_marigold, open_game, pour, pour_all, shares, tally }
+import ../rules/recordings {
+  loose_load, puffin_load, short_load, sinking_load, slack_load, tight_load,
 }
 import ../rules/samples { pour_into, run_out }
 import ../rules/spout { Aim }
@@ -68,9 +68,7 @@ test "starting over in the middle of a burst asks first, and leaves nothing behi
 
 test "a ship that's sunk in the middle of a burst still has all its grain accounted for" {
   tab = open_game()
-  tab.click(css("#fleet"))
-  tab.click("Heron, 0 stars")
-  for (force, tenths) in [(68, 20), (64, 23), (48, 60)] { pour(tab, 30, force, tenths) }
+  load(tab, sinking_load)
   expect tab.is_visible("Sunk at the quay") and tab.count(css(".earned")) == 0
   expect shares(tab).is_empty()
 
@@ -83,9 +81,9 @@ test "a ship that's sunk in the middle of a burst still has all its grain accoun
 
 test "a ship that sinks with straps on isn't said to have had her hatch open" {
   tab = open_game()
-  load_heron(tab, [(30, 68, 20), (30, 64, 23)])
+  load(tab, sinking_load.first(2))
   tab.click("Strap hold 3")
-  pour(tab, 30, 48, 60)
+  pour_all(tab, sinking_load.bursts[2..])
   expect tab.texts(css(".report p"))
     == ["The harbor poured in at a hatch, which straps can't prevent. Load both sides in turn."]
   expect tally(tab)[0] == "0" and tab.count(css(".tarpaulin")) == 0
@@ -93,13 +91,7 @@ test "a ship that sinks with straps on isn't said to have had her hatch open" {
 
 test "a ship that capsizes with her order aboard earns nothing, and spills it all" {
   tab = open_game()
-  tab.click(css("#fleet"))
-  tab.click("Heron, 0 stars")
-  for (force, tenths) in [(14, 14), (66, 21), (15, 15), (64, 22), (17, 14)] {
-    pour(tab, 30, force, tenths)
-  }
-
-  pour(tab, 60, 51, 40)
+  load(tab, tight_load.and_then(60, 51, 40))
   expect tally(tab) == ["1,111", "149", "740"]
   tab.click("Declare her ready")
   wait(25s)
@@ -109,7 +101,7 @@ test "a ship that capsizes with her order aboard earns nothing, and spills it al
 
 test "the shares show which hold cost the Puffin a star" {
   tab = open_game()
-  load(tab, "Puffin", puffin_load)
+  load(tab, puffin_load)
   tab.click("Declare her ready")
   wait(25s)
   expect tab.is_visible("103 shifted") and shares(tab) == ["18", "65", "20"]
@@ -118,7 +110,7 @@ test "the shares show which hold cost the Puffin a star" {
 
 test "a ship that capsizes has shares too" {
   tab = open_game()
-  load_heron(tab, slack_load)
+  load(tab, slack_load)
   tab.click("Declare her ready")
   wait(25s)
   expect tab.is_visible("She capsized") and tab.is_visible("121 shifted")
@@ -129,7 +121,7 @@ const lesson = "The swell rolled her over. Grain runs furthest in a wide, slack 
 
 test "the Heron's briefing and her capsize both blame the wide hold" {
   tab = open_game()
-  load_heron(tab, loose_load)
+  load(tab, loose_load)
   tab.click("Declare her ready")
   wait(25s)
   expect tab.texts(css(".report p")) == [lesson]
@@ -140,7 +132,7 @@ test "the Heron's briefing and her capsize both blame the wide hold" {
 
 test "a ship that sails short and capsizes gets the same lesson" {
   tab = open_game()
-  load_heron(tab, short_load)
+  load(tab, short_load)
   tab.click("Declare her ready")
   tab.click("Sail anyway")
   wait(25s)
@@ -172,7 +164,7 @@ test "whatever load capsizes the Heron, it has the fault that she's said to have
   wide: WideTenths,
 ) {
   set_time_limit(240s)
-  var voyage = Voyage(fleet.jobs[4])
+  var voyage = Voyage(fleet.heron)
   for (hold, tenths) in [
     (0, narrow),
     (2, narrow),

@@ -1,12 +1,10 @@
 import test_tabs { BrowserTab, css, wait }
-import ../playing { load_marigold, numbers, open_game, pour, shares, tally, work }
+import ../playing {
+  choose, load, load_marigold, numbers, open_game, pour, pour_all, shares, tally, work,
+}
+import ../rules/recordings { curlew_load, meg_load }
 
 with test_tabs
-
-fn choose(tab: BrowserTab, ship: Str) {
-  tab.click(css("#fleet"))
-  tab.click(ship)
-}
 
 fn sail(tab: BrowserTab) {
   tab.click("Declare her ready")
@@ -34,11 +32,7 @@ test "two tabs that sail at once keep each other's stars" {
   set_time_limit(120s)
   (first, second) = (open_game(), open_game())
   load_marigold(first)
-  choose(second, "Crooked Meg, 0 stars")
-  for (force, tenths) in [(41, 45), (65, 31), (40, 45), (61, 30)] {
-    pour(second, 30, force, tenths)
-  }
-
+  load(second, meg_load)
   first.click("Declare her ready")
   sail(second)
   expect first.is_visible("★ 6/21") and second.is_visible("★ 6/21")
@@ -119,7 +113,7 @@ test "a player who has finished the six ships keeps their stars, and can win the
   )
   tab.reload()
   expect tab.texts(css(".ship-name")) == ["Curlew"] and tab.is_visible("★ 18/21")
-  for (force, tenths) in [(16, 31), (61, 45), (16, 31), (58, 45)] { pour(tab, 45, force, tenths) }
+  pour_all(tab, curlew_load.bursts)
   work(tab, ["Strap hold 1", "Trim hold 3"])
   sail(tab)
   expect shares(tab)[..2] == ["0", "0"] and tab.count(css(".earned")) == 3

@@ -1,35 +1,20 @@
-import ../playing { loose_load, puffin_load }
 import ./fleet
-import ./samples { aimed_at, solutions }
+import ./recordings { loose_load, puffin_load, solutions }
+import ./samples { aimed_at, loaded, pour_from, wait_until_still }
 
 test "shoveling an empty hold leaves a refusal standing" {
   // The Crooked Meg leans past her limit when she's empty.
-  var berth = Berth(fleet.jobs[2])
+  var berth = Berth(fleet.crooked_meg)
   berth.declare_ready()
   berth.shovel_out(0)
   expect berth.is_refused and berth.voyage.phase == :moored
 }
 
 test "work that can't be done leaves a refusal standing" (work: Work) {
-  var berth = Berth(fleet.jobs[2])
+  var berth = Berth(fleet.crooked_meg)
   berth.declare_ready()
   berth.work_on(0, work)
   expect berth.is_refused and berth.voyage.phase == :moored
-}
-
-fn wait_until_still(edit berth: Berth) {
-  while berth.voyage.is_moving() { berth.advance() }
-}
-
-fn loaded(job: Job, bursts: [(Int, Int, Int)]) -> Berth {
-  var berth = Berth(job)
-  for (angle, force, tenths) in bursts {
-    berth.set_aim(Aim { angle, force, tenths })
-    berth.pour()
-    wait_until_still(edit berth)
-  }
-
-  berth
 }
 
 // The holds are numbered from 1, as the page shows them.
@@ -39,7 +24,7 @@ fn trimmed(berth: Berth) -> List<Int> {
 
 test "the widest hold is trimmed first, then the lower number, until the hours run out" {
   (straps, order): (List<Size>, List<Int>) = each(([], [2, 1, 3]), ([0], [2, 3]), ([1], [1]))
-  var berth = loaded(fleet.jobs[1], puffin_load)
+  var berth = loaded(puffin_load)
   for hold in straps { berth.work_on(hold, :strap) }
   wait_until_still(edit berth)
   expect berth.price_to_trim_and_sail() == order.size
@@ -48,7 +33,7 @@ test "the widest hold is trimmed first, then the lower number, until the hours r
 }
 
 test "with heaps but no hours, there's no trimming and no sailing" {
-  var berth = loaded(fleet.jobs[1], puffin_load)
+  var berth = loaded(puffin_load)
   berth.work_on(1, :strap)
   berth.work_on(0, :trim)
   wait_until_still(edit berth)
@@ -59,13 +44,13 @@ test "with heaps but no hours, there's no trimming and no sailing" {
 }
 
 test "a ship that her trims leave leaning is refused, and doesn't sail once she's put right" {
-  var berth = loaded(fleet.jobs[4], loose_load)
+  var berth = loaded(loose_load)
   berth.trim_and_sail()
   wait_until_still(edit berth)
   expect berth.is_refused and berth.voyage.faults() == [:leans_too_far]
 
-  berth.set_aim(aimed_at(berth.voyage, 2, Aim { angle: 30, tenths: 9 }))
-  berth.pour()
+  aim = aimed_at(berth.voyage, 2, Aim { angle: 30, tenths: 9 })
+  pour_from(edit berth, aim)
   wait_until_still(edit berth)
   expect berth.voyage.phase == :moored and berth.forecast is not none
 }
@@ -140,9 +125,7 @@ test "in any game, the button does what a player could do by hand" (
   later: [(Move, u8); 3],
 ) {
   set_time_limit(180s)
-  ship = number % fleet.jobs.size
-  bursts = solutions[ship].map(burst => (Int(burst.0), Int(burst.1), Int(burst.2)))
-  var berth = loaded(fleet.jobs[ship], bursts)
+  var berth = loaded(solutions[number % solutions.size])
   var model = ByHand { voyage: berth.voyage }
   moves: List<(Move, Int)> = [(earlier else :aim(Aim {}), 2000), (:trim_and_sail, 0)]
     + later.map(((move, pause)) => (move, Int(pause)))

@@ -5,7 +5,7 @@ import ./vector { at }
 
 pub const jobs: List<Job> = [marigold, puffin, crooked_meg, kittiwake, heron, empress, curlew]
 
-const marigold = Job {
+pub const marigold = Job {
   name: "Marigold",
   briefing: "A patient old barge with wide hatches. Keep her level, and stop before her load mark goes under.",
   weather: :morning,
@@ -23,7 +23,7 @@ const marigold = Job {
   goals: Goals { order: 1200, shifted: 110, bursts: 6, spilled: 100 },
 }
 
-const puffin = Job {
+pub const puffin = Job {
   name: "Puffin",
   briefing: "Grain slides about in a slack hold, but a full one can't shift. Fill some holds to the brim, and leave the rest empty.",
   weather: :noon,
@@ -41,7 +41,7 @@ const puffin = Job {
   goals: Goals { order: 1340, shifted: 40, bursts: 7, spilled: 100 },
 }
 
-const crooked_meg = Job {
+pub const crooked_meg = Job {
   name: "Crooked Meg",
   briefing: "Her engine and wheelhouse are all on one side, so she has never floated straight. Make the cargo her counterweight.",
   weather: :sunset,
@@ -60,7 +60,7 @@ const crooked_meg = Job {
   goals: Goals { order: 1480, shifted: 50, bursts: 7, spilled: 100 },
 }
 
-const kittiwake = Job {
+pub const kittiwake = Job {
   name: "Kittiwake",
   briefing: "The wind shifts after every burst, and the dotted arc takes no account of it. High arcs drift furthest, but there's a mast to clear.",
   weather: :gale,
@@ -80,7 +80,7 @@ const kittiwake = Job {
   goals: Goals { order: 1750, shifted: 40, bursts: 8, spilled: 120 },
 }
 
-const heron = Job {
+pub const heron = Job {
   name: "Heron",
   briefing: "Narrow and top-heavy, so a long burst swings her hatches away. Loose grain in her wide hold can roll her over in the swell.",
   weather: :dawn,
@@ -98,7 +98,7 @@ const heron = Job {
   goals: Goals { order: 820, shifted: 40, bursts: 8, spilled: 80 },
 }
 
-const empress = Job {
+pub const empress = Job {
   name: "Empress",
   briefing: "Five holds, no two alike, a night wind and the heaviest swell of the season. Work out which holds balance before you pour.",
   weather: :night,
@@ -119,7 +119,7 @@ const empress = Job {
 }
 
 // She only balances with her first and last holds both slack, and the last is too wide to strap.
-const curlew = Job {
+pub const curlew = Job {
   name: "Curlew",
   briefing: "Her order only balances with both big holds slack, and there aren't the hours to strap them both. Strap what you can, and trim what you can't.",
   weather: :mist,

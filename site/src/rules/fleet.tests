@@ -1,17 +1,9 @@
 import ./gang { Work }
-import ./samples { burst, curlew_work, pour_into, run_out, solutions }
+import ./recordings { curlew_load, curlew_work, solutions }
+import ./samples { burst, loaded, pour_into, run_out }
 import ./score
 import ./spout { Aim }
 import ./voyage { Voyage }
-
-fn loaded(number: Int) -> Voyage {
-  var voyage = Voyage(jobs[number])
-  for (angle, force, tenths) in solutions[number] {
-    burst(edit voyage, Aim { angle, force, tenths })
-  }
-
-  voyage
-}
 
 fn stars_after(take voyage: Voyage, chores: [(Size, Work)]) -> Int {
   for (hold, work) in chores {
@@ -25,13 +17,15 @@ fn stars_after(take voyage: Voyage, chores: [(Size, Work)]) -> Int {
 }
 
 test "every ship can be loaded for three stars" {
-  number = each(0..jobs.size)
-  expect stars_after(loaded(number), if jobs[number] == curlew { curlew_work } else { [] }) == 3
+  solution = solutions[each(0..solutions.size)]
+  chores: List<(Size, Work)> = if solution.job == curlew { curlew_work } else { [] }
+  expect stars_after(loaded(solution).voyage, chores) == 3
 }
 
 test "the Curlew's three-star load loses a star without its trimming, or without its strapping" {
   left_out = each(Work.trim, Work.strap)
-  expect stars_after(loaded(6), curlew_work.filter(((_, work)) => work != left_out)) == 2
+  chores = curlew_work.filter(((_, work)) => work != left_out)
+  expect stars_after(loaded(curlew_load).voyage, chores) == 2
 }
 
 type Steepness = Int where 25 <= it <= 65

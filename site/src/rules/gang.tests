@@ -1,11 +1,12 @@
 import ./fleet
 import ./job { Job }
-import ./samples { box_job, burst, pour_into, run_out }
+import ./recordings { sinking_load }
+import ./samples { box_job, burst, loaded, pour_into }
 import ./spout { Aim }
 import ./voyage { Voyage }
 
 test "strapping takes an hour for each meter of a hold's width, rounded up" {
-  heron = Voyage(fleet.jobs[4])
+  heron = Voyage(fleet.heron)
   expect heron.cargo.piles.map(pile => price(:strap, pile)) == [2, 8, 2]
 }
 
@@ -83,31 +84,27 @@ test "in any game, the hours and the straps agree with a plain account of them" 
   watch(edit voyage, strapped)
 }
 
-test "strapped grain stays put as she sinks, and is then spilled with the rest" {
-  var voyage = Voyage(fleet.jobs[4])
-  for (force, tenths) in [(68, 20), (64, 23)] {
-    burst(edit voyage, Aim { angle: 30, force, tenths })
-  }
-
+// The Heron, with her far hold strapped, as the burst that sinks her begins.
+fn doomed_heron() -> Voyage {
+  var voyage = loaded(sinking_load.first(2)).voyage
   voyage.work_on(2, :strap)
+  (angle, force, tenths) = sinking_load.bursts[2]
+  voyage.set_aim(Aim { angle, force, tenths })
+  voyage.pour()
+  voyage
+}
+
+test "strapped grain stays put as she sinks, and is then spilled with the rest" {
+  var voyage = doomed_heron()
   expect voyage.cargo.piles[2].is_strapped
   strapped = [none, none, some(levels(voyage, 2))]
-  voyage.set_aim(Aim { angle: 30, force: 48, tenths: 60 })
-  voyage.pour()
   watch(edit voyage, strapped)
   expect voyage.phase == :lost and voyage.cargo.aboard() == 0
   expect voyage.cargo.spilled == 2000 - voyage.cargo.ashore
 }
 
 test "a shut hatch doesn't keep out the sea" {
-  var voyage = Voyage(fleet.jobs[4])
-  for (force, tenths) in [(68, 20), (64, 23)] {
-    burst(edit voyage, Aim { angle: 30, force, tenths })
-  }
-
-  voyage.work_on(2, :strap)
-  voyage.set_aim(Aim { angle: 30, force: 48, tenths: 60 })
-  voyage.pour()
+  var voyage = doomed_heron()
   while voyage.is_moving() and voyage.phase != :sinking { voyage.advance() }
 
   // Each hatch has two rims, and only the strapped one's outer rim is under.

@@ -1,9 +1,10 @@
-// A ship that's simple enough to work out by hand, for the other tests to share.
+// A ship that's simple enough to work out by hand, and steps that the rules' tests share.
+import ./berth { Berth }
 import ./cargo { Cargo }
-import ./gang { Work }
 import ./job { Goals, Job }
+import ./recordings { Load }
 import ./ship { Ship, Weight, lay_out }
-import ./spout { Aim, Angle, Force, Tenths }
+import ./spout { Aim, Force }
 import ./vector { at }
 import ./voyage { Voyage }
 
@@ -71,16 +72,23 @@ pub fn pour_into(edit voyage: Voyage, hold: Int, aim: Aim) {
   while voyage.phase == :pouring { voyage.advance() }
 }
 
-// The bursts that earn three stars on each of the fleet's ships.
-pub const solutions: List<List<(Angle, Force, Tenths)>> = [
-  [(30, 15, 40), (30, 58, 40), (30, 36, 40)],
-  [(40, 20, 34), (35, 63, 34), (30, 63, 34), (45, 23, 34)],
-  [(30, 41, 45), (30, 65, 31), (30, 40, 45), (30, 61, 30)],
-  [(30, 26, 45), (65, 64, 45), (30, 29, 45), (40, 49, 45)],
-  [(30, 14, 14), (30, 66, 21), (30, 15, 15), (30, 64, 22), (30, 17, 14)],
-  [(30, 47, 47), (45, 72, 33), (50, 1, 59), (30, 80, 34), (30, 36, 48)],
-  [(45, 16, 31), (45, 61, 45), (45, 16, 31), (45, 58, 45)],
-]
+pub fn wait_until_still(edit berth: Berth) {
+  while berth.voyage.is_moving() { berth.advance() }
+}
 
-// The Curlew needs this after her bursts. The others need no work.
-pub const curlew_work: List<(Size, Work)> = [(0, :strap), (2, :trim)]
+// Returns once the last grain has landed, when she's still rocking.
+pub fn pour_from(edit berth: Berth, aim: Aim) {
+  berth.set_aim(aim)
+  berth.pour()
+  while berth.voyage.phase == :pouring { berth.advance() }
+}
+
+pub fn loaded(load: Load) -> Berth {
+  var berth = Berth(load.job)
+  for (angle, force, tenths) in load.bursts {
+    pour_from(edit berth, Aim { angle, force, tenths })
+    wait_until_still(edit berth)
+  }
+
+  berth
+}

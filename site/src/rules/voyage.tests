@@ -145,7 +145,7 @@ test "a top-heavy ship can pass its survey, and still capsize" {
 }
 
 test "the Heron can be rolled over by grain in her wide hold, as her briefing warns" {
-  expect sailed([432, 500, 432], job: fleet.jobs[4]).phase == :lost
+  expect sailed([432, 500, 432], job: fleet.heron).phase == :lost
 }
 
 test "a ship that comes to rest with a hatch underwater sinks" {
@@ -253,7 +253,7 @@ fn can_deliver(loads: [Int], job: Job) -> Bool {
 }
 
 // The silo would run out before her big holds were both full, so this one has more.
-const well_supplied_curlew = Job { ..fleet.jobs[6], supply: 3200 }
+const well_supplied_curlew = Job { ..fleet.curlew, supply: 3200 }
 
 test "the Curlew's order can't pass with either of her big holds full or empty" {
   set_time_limit(120s)
@@ -272,5 +272,5 @@ test "the Curlew's order can't pass with either of her big holds full or empty" 
 
 test "it passes with both slack, and they would take 14 hours to strap" {
   expect can_deliver([600, 0, 910], well_supplied_curlew)
-  expect Voyage(fleet.jobs[6]).cargo.piles.map(pile => gang.price(:strap, pile)) == [5, 2, 9]
+  expect Voyage(fleet.curlew).cargo.piles.map(pile => gang.price(:strap, pile)) == [5, 2, 9]
 }
