@@ -1,5 +1,5 @@
 import test_tabs { BrowserTab, css, wait }
-import ./playing { aim, choose, dials, numbers, open_game, pour, tally }
+import ./playing { aim, choose, dials, loads, numbers, open_game, pour, tally }
 
 with test_tabs
 
@@ -49,7 +49,7 @@ test "the figures on the page add up in the middle of a burst too" {
   for _ in 0..24 {
     wait(500ms)
     shown = figures(tally(tab))
-    expect shown.sum() == 2000 and figures(tab.texts(css(".stowed"))).sum() == shown[0]
+    expect shown.sum() == 2000 and figures(loads(tab)).sum() == shown[0]
   }
 
   expect tally(tab)[2] == "1,400" and not tally(tab).has("0")

@@ -1,6 +1,6 @@
 // Measures the page in a real browser.
 import test_tabs { BoundingBox, BrowserTab, css, wait }
-import ./playing { aim, choose, is_inside, load, load_marigold, open_game, pour }
+import ./playing { aim, choose, is_inside, load, load_marigold, open_game, pour, sail }
 import ./rules/fleet
 import ./rules/recordings { empress_load, loose_load, sinking_load, tight_load }
 import ./rules/score { Verdict }
@@ -58,8 +58,7 @@ test "in a short window, the result shows whole" {
   tab.resize(1280, 560)
   for headline in ["The cargo held", "She capsized"] {
     if headline == "The cargo held" { load_marigold(tab) } else { load(tab, loose_load) }
-    tab.click("Declare her ready")
-    wait(25s)
+    sail(tab)
     expect tab.is_visible(headline)
     expect_whole_result(tab)
     screen = BoundingBox { x: 0.0, y: 0.0, width: 1280.0, height: 560.0 }

@@ -1,7 +1,9 @@
 // Plays in windows that are too low for the picture to have their whole width.
 import random
 import test_tabs { BoundingBox, BrowserTab, css, wait }
-import ./playing { choose, dials, is_inside, load, on_page, open_game, open_phone, pour }
+import ./playing {
+  choose, dials, is_inside, load, on_page, open_game, open_phone, pour, sail, sail_short,
+}
 import ./rules/recordings { loose_load }
 
 with test_tabs
@@ -88,8 +90,7 @@ test "in a low window, a result shows with the picture, and its button can be pr
   set_time_limit(180s)
   screen = low_screens[each(0..low_screens.size)]
   tab = screen.open()
-  for button in ["Declare her ready", "Sail anyway"] { tab.click(button) }
-  wait(25s)
+  sail_short(tab)
   screen.expect_in_view(tab, [".scene", ".report", "#pour"])
   tab.tap("Load her again")
   screen.expect_in_view(tab, [".scene", ".advice", "#pour"])
@@ -146,8 +147,7 @@ test "in any window, a result fits on the screen" {
   set_time_limit(240s)
   tab = open_phone()
   load(tab, loose_load)
-  tab.click("Declare her ready")
-  wait(25s)
+  sail(tab)
   expect tab.is_visible("She capsized")
   for screen in any_screens(true) {
     tab.resize(screen.width, screen.height)

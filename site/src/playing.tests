@@ -59,11 +59,32 @@ pub fn work(tab: BrowserTab, buttons: [Str]) {
   }
 }
 
+// Declares her ready, and waits for the result.
+pub fn sail(tab: BrowserTab) {
+  tab.click("Declare her ready")
+  wait(25s)
+}
+
+pub fn sail_short(tab: BrowserTab) {
+  for button in ["Declare her ready", "Sail anyway"] { tab.click(button) }
+  wait(25s)
+}
+
 // `click` refuses a dimmed button. Enter wouldn't reach one within a second of the last Enter.
 pub fn press_dimmed(tab: BrowserTab, button: Str) {
   tab.hover(button)
   tab.pointer_down()
   tab.pointer_up()
+}
+
+// A press reaches a button's handler even when it's dimmed. This tries the mouse, and then each
+// key.
+pub fn expect_no_effect(tab: BrowserTab, button: Str, keys: [Str] = []) {
+  expect tab.is_disabled(button)
+  before = tab.texts(css(".dock, aside"))
+  press_dimmed(tab, button)
+  for key in keys { tab.press_in(button, key) }
+  expect tab.texts(css(".dock, aside")) == before
 }
 
 // The measures that are aboard, spilled and ashore.
@@ -73,9 +94,15 @@ pub fn shares(tab: BrowserTab) -> List<Text> { tab.texts(css(".shares dd")) }
 pub fn dials(tab: BrowserTab) -> List<Text> { tab.texts(css(".reading")) }
 pub fn hours(tab: BrowserTab) -> Text { tab.texts(css(".hours")).join("") }
 pub fn loads(tab: BrowserTab) -> List<Text> { tab.texts(css(".stowed")) }
-pub fn advice(tab: BrowserTab) -> Text { tab.texts(css(".advice")).join("") }
 
-// The first cell of each of its lines.
+// What the advice says.
+pub fn said(tab: BrowserTab) -> Text { tab.texts(css(".advice")).join("") }
+
+// The result's headline, and then its lines for aboard, shifted and bursts.
+pub fn results(tab: BrowserTab) -> List<Text> { tab.texts(css(".report h2, .result")) }
+pub fn shifted(tab: BrowserTab) -> F64 { number_in(results(tab)[2]) }
+
+// The first cell of each of the logbook's lines.
 pub fn logbook(tab: BrowserTab) -> List<Text> {
   tab.click("Logbook")
   titles = tab.texts(css(".logbook td:first-child"))

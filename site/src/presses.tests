@@ -2,8 +2,8 @@
 import random
 import test_tabs { BrowserTab, becomes_true, css, wait }
 import ./playing {
-  advice, aim, hours, load, load_marigold, logbook, number_in, on_page, open_game, open_phone, pour,
-  tally,
+  aim, hours, load, load_marigold, logbook, on_page, open_game, open_phone, pour, said, sail,
+  shifted, tally,
 }
 import ./rules/recordings { curlew_load }
 
@@ -33,8 +33,6 @@ fn scroll(tab: BrowserTab, target: Str, height: F64) {
   tab.hover(target)
   tab.scroll_by(target, 0.0, middle(tab, target).1 - height)
 }
-
-fn shifted(tab: BrowserTab) -> F64 { number_in(tab.texts(css(".result"))[1]) }
 
 test "a double-click on Strap leaves the hold strapped" {
   set_time_limit(120s)
@@ -69,7 +67,7 @@ test "a second tap on Trim and sail doesn't pour" {
   spot = middle(tab, "Trim and sail 3 h")
   expect spot.1.is_near(460.0, 1.0)
   tap_at(tab, spot)
-  expect advice(tab) == "400 in, 0 spilled. She's casting off…"
+  expect said(tab) == "400 in, 0 spilled. She's casting off…"
   expect 0.0 <= tab.bounding_box(css(".advice")).y <= 700.0
   wait(gap)
   tap_at(tab, spot)
@@ -162,8 +160,7 @@ test "a second Enter on Next ship doesn't pour, and a later one does" {
   set_time_limit(120s)
   tab = open_game()
   load_marigold(tab)
-  tab.click("Declare her ready")
-  wait(25s)
+  sail(tab)
   tab.press("enter")
   wait(150ms)
   tab.press("enter")

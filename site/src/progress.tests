@@ -1,5 +1,5 @@
 import test_tabs { BrowserTab, css, wait }
-import ./playing { choose, load_marigold, open_game, pour }
+import ./playing { choose, load_marigold, open_game, pour, sail }
 
 with test_tabs
 
@@ -7,8 +7,7 @@ fn shown_total(tab: BrowserTab) -> Text { tab.texts(css(".total")).join("") }
 
 fn win_marigold(tab: BrowserTab) {
   load_marigold(tab)
-  tab.click("Declare her ready")
-  wait(25s)
+  sail(tab)
 }
 
 test "one saved best that makes no sense doesn't cost the others, even after the next save" {

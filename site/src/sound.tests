@@ -1,5 +1,5 @@
 import test_tabs { css, wait }
-import ./playing { load, load_marigold, open_game, pour }
+import ./playing { load, load_marigold, open_game, pour, sail }
 import ./rules/recordings { sinking_load }
 
 test "muting part way through upsets nothing, and is remembered" with test_tabs {
@@ -10,8 +10,7 @@ test "muting part way through upsets nothing, and is remembered" with test_tabs 
   tab.click("Mute")
   tab.click("Mute")
   load_marigold(tab)
-  tab.click("Declare her ready")
-  wait(25s)
+  sail(tab)
   expect tab.is_visible("The cargo held") and tab.attribute("Mute", "aria-pressed") == "false"
   tab.click("Mute")
   tab.reload()
@@ -36,8 +35,7 @@ test "each part of a voyage has its sound, unless it's muted" with test_tabs, So
   pour(tab, 45, 100, 11)
   hisses = heard()
   expect hisses.size >= 5 and hisses.all(sound => sound == :hiss)
-  tab.click("Declare her ready")
-  wait(25s)
+  sail(tab)
   expect heard() == hisses + [:horn, :swell, :chime(0), :chime(1)]
 }
 

@@ -1,8 +1,8 @@
 // Plays the button that trims her and sails, from the press to the result.
 import test_tabs { BrowserTab, css, wait }
 import ./playing {
-  advice, aim, hours, load, load_marigold, loads, logbook, number_in, open_game, pour, pour_all,
-  press_dimmed, survey, tally, work,
+  aim, expect_no_effect, hours, load, load_marigold, loads, logbook, open_game, pour, pour_all,
+  press_dimmed, results, said, survey, tally, work,
 }
 import ./rules/recordings { curlew_load, loose_load, puffin_load, slack_load, usual_load }
 
@@ -13,7 +13,7 @@ fn trims(holds: [Int]) -> List<Text> { holds.map(hold => "Trimmed hold {hold}") 
 fn expect_result(tab: BrowserTab, hours_left: Str, shifted: F64, stars: Int) {
   wait(30s)
   expect hours(tab) == hours_left and tab.count(css(".earned")) == stars
-  expect number_in(tab.texts(css(".result"))[1]).is_near(shifted, 5.0)
+  expect playing.shifted(tab).is_near(shifted, 5.0)
 }
 
 fn expect_at_the_quay(tab: BrowserTab) {
@@ -46,7 +46,7 @@ test "declaring the Marigold ready still trims nothing" {
   load_marigold(tab)
   tab.click("Declare her ready")
   wait(30s)
-  expect hours(tab) == "6 hours left" and tab.texts(css(".result"))[1] == "98 shifted"
+  expect hours(tab) == "6 hours left" and results(tab)[2] == "98 shifted"
 }
 
 test "the Curlew's widest hold is trimmed first, and her empty one is left" {
@@ -94,7 +94,7 @@ test "a warning of a capsize doesn't stop her" {
   set_time_limit(120s)
   tab = open_game()
   load(tab, slack_load)
-  expect advice(tab).ends_with("would roll her over.")
+  expect said(tab).ends_with("would roll her over.")
   tab.click("Trim and sail 3 h")
   expect_result(tab, "3 hours left", shifted: 95.0, stars: 0)
   expect tab.is_visible("She capsized") and logbook(tab)[6..] == trims([2, 1, 3])
@@ -114,9 +114,9 @@ test "a shovelful calls the sailing off, and the trims stay done" {
   tab = open_curlew()
   tab.click("Trim and sail 2 h")
   wait(500ms)
-  expect tab.is_visible("Casting off…") and advice(tab).ends_with("She's casting off…")
+  expect tab.is_visible("Casting off…") and said(tab).ends_with("She's casting off…")
   tab.click("Shovel out hold 3")
-  expect not tab.is_visible("Casting off…") and advice(tab).ends_with("She's settling…")
+  expect not tab.is_visible("Casting off…") and said(tab).ends_with("She's settling…")
   expect_at_the_quay(tab)
   expect tally(tab)[..2] == ["1,495", "25"] and hours(tab) == "4 hours left"
   expect logbook(tab)[4..] == trims([3, 1])
@@ -159,13 +159,7 @@ test "aiming doesn't call it off, and nor does a press that does nothing" {
   expect_result(tab, "4 hours left", shifted: 69.0, stars: 2)
 }
 
-fn expect_dimmed(tab: BrowserTab) {
-  expect tab.is_disabled("Trim and sail")
-  before = tab.texts(css(".dock, aside"))
-  tab.press_in("Trim and sail", "enter")
-  tab.press("t")
-  expect tab.texts(css(".dock, aside")) == before
-}
+fn expect_dimmed(tab: BrowserTab) { expect_no_effect(tab, "Trim and sail", keys: ["enter", "t"]) }
 
 test "it's dimmed until her order is aboard, and once there's nothing to trim" {
   tab = open_game()

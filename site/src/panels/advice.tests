@@ -1,5 +1,7 @@
 import test_tabs { BrowserTab, css, wait }
-import ../playing { hours, load, load_marigold, open_game, pour, survey, work }
+import ../playing {
+  hours, load, load_marigold, loads, open_game, pour, results, said, sail, sail_short, survey, work,
+}
 import ../rules/berth { Berth }
 import ../rules/fleet
 import ../rules/gang { Work }
@@ -10,8 +12,6 @@ import ../rules/samples { aimed_at, loaded, pour_from, pour_into, run_out, wait_
 import ../rules/spout { Aim }
 
 with test_tabs
-
-fn said(tab: BrowserTab) -> Text { tab.texts(css(".advice")).join("") }
 
 test "the advice follows the loading" {
   tab = open_game()
@@ -101,8 +101,6 @@ test "in any game, the advice for a lean can be followed" (number: u8, turns: [(
 
 const warning = "The harbor master will pass her, but the swell would roll her over."
 
-fn loads(tab: BrowserTab) -> List<Text> { tab.texts(css(".stowed")) }
-fn results(tab: BrowserTab) -> List<Text> { tab.texts(css(".report h2, .result")) }
 fn looks_alarming(tab: BrowserTab) -> Bool { tab.count(css(".advice.warning")) == 1 }
 fn is_highlighted(tab: BrowserTab) -> Bool { tab.count(css("#declare.primary")) == 1 }
 
@@ -117,11 +115,6 @@ test "a ship that would capsize is warned of, and still sails with no question" 
   wait(25s)
   expect results(tab) == ["She capsized", "0 aboard", "340 shifted", "5 bursts, 840 spilled"]
   expect tab.count(css(".earned")) == 0
-}
-
-fn sail(tab: BrowserTab) {
-  tab.click("Declare her ready")
-  wait(25s)
 }
 
 test "a Heron with her narrow holds full is fit to sail, and arrives" {
@@ -182,9 +175,7 @@ test "a ship that's short of her order isn't warned, though she would capsize" {
   load(tab, short_load)
   expect said(tab) == "70 in, 0 spilled. 50 to go."
   expect not looks_alarming(tab) and not is_highlighted(tab)
-  tab.click("Declare her ready")
-  tab.click("Sail anyway")
-  wait(25s)
+  sail_short(tab)
   expect tab.is_visible("She capsized") and tab.is_visible("5 bursts, 770 spilled")
 }
 

@@ -1,7 +1,7 @@
 import test_tabs { BrowserTab, css, wait }
 import ../playing {
-  advice, aim, hours, load, load_marigold, loads, number_in, numbers, open_game, pour, press_dimmed,
-  shares, survey, tally, work,
+  aim, expect_no_effect, hours, load, load_marigold, loads, number_in, numbers, open_game, pour,
+  results, said, sail, shares, shifted, survey, tally, work,
 }
 import ../rules/recordings { loose_load, puffin_load, slack_load, tight_load }
 
@@ -28,7 +28,7 @@ test "each hold shows what it has, in figures and in the picture" {
   pour(tab, 30, 15, 10)
 
   // A hold has 8 columns of 76 measures, and 6 of them have 16 more inside the hatch.
-  expect tab.texts(css(".stowed")) == ["100", "704", "0"]
+  expect loads(tab) == ["100", "704", "0"]
   expect tab.texts(css(".room")) == ["Room for 604", "Full", "Room for 704"]
   expect tab.texts(css(".aimed .stowed")) == ["100"]
   expect numbers(tab, ".aimed .gauge div", "style") == [14.0]
@@ -40,26 +40,11 @@ test "each hold shows what it has, in figures and in the picture" {
   tab.type("Force", "38")
   expect tab.is_visible("Hold 2 is full")
   tab.click("Shovel out hold 2")
-  expect tab.texts(css(".stowed")) == ["100", "679", "0"]
+  expect loads(tab) == ["100", "679", "0"]
 }
 
 // What each hold's two buttons say under their names.
 fn reasons(tab: BrowserTab) -> List<Text> { tab.texts(css(".why")) }
-
-// Returns the aboard, shifted and bursts lines of the result.
-fn sail(tab: BrowserTab) -> List<Text> {
-  tab.click("Declare her ready")
-  wait(25s)
-  tab.texts(css(".result"))
-}
-
-// A press reaches a button's handler even when it's dimmed.
-fn expect_no_effect(tab: BrowserTab, button: Str) {
-  expect tab.is_disabled(button)
-  before = tab.texts(css(".dock, aside"))
-  press_dimmed(tab, button)
-  expect tab.texts(css(".dock, aside")) == before
-}
 
 test "trimming the Marigold levels her, and halves what shifts" {
   tab = open_game()
@@ -70,7 +55,8 @@ test "trimming the Marigold levels her, and halves what shifts" {
   expect loads(tab) == ["400", "400", "400"] and survey(tab)[0] == "Level"
   expect reasons(tab)[..2] == ["It's level", "No time"]
   expect_no_effect(tab, "Trim hold 1")
-  expect number_in(sail(tab)[1]).is_near(48.0, 5.0)
+  sail(tab)
+  expect shifted(tab).is_near(48.0, 5.0)
 }
 
 test "a strapped hold takes no grain and gives none, until its straps are cut" {
@@ -81,7 +67,7 @@ test "a strapped hold takes no grain and gives none, until its straps are cut" {
   expect reasons(tab)[2..4] == ["Strapped", "Free"] and tab.is_focused("Cut straps on hold 2")
   for button in ["Shovel out hold 2", "Trim hold 2"] { expect_no_effect(tab, button) }
   pour(tab, 30, 36, 10)
-  expect advice(tab).starts_with("0 in, 100 spilled.")
+  expect said(tab).starts_with("0 in, 100 spilled.")
 
   work(tab, ["Cut straps on hold 2"])
   expect hours(tab) == "2 hours left" and reasons(tab)[3] == "No time"
@@ -105,22 +91,22 @@ test "the gang's last hour wins the Puffin her third star" {
   work(tab, ["Strap hold 2", "Trim hold 1"])
   expect hours(tab) == "0 hours left" and reasons(tab)[4] == "No time"
   expect_no_effect(tab, "Trim hold 3")
-  result = sail(tab)
-  expect number_in(result[1]).is_near(28.0, 5.0) and result[2] == "5 bursts, 10 spilled"
+  sail(tab)
+  expect shifted(tab).is_near(28.0, 5.0) and results(tab)[3] == "5 bursts, 10 spilled"
   expect shares(tab)[1] == "0" and tab.count(css(".earned")) == 3
 }
 
 test "the gang saves a Heron that would have capsized" {
   tab = open_game()
   load(tab, slack_load)
-  expect loads(tab) == ["420", "90", "400"] and advice(tab).ends_with("would roll her over.")
+  expect loads(tab) == ["420", "90", "400"] and said(tab).ends_with("would roll her over.")
   expect tab.texts(css(".price"))[3] == "8 h"
   expect_no_effect(tab, "Strap hold 2")
   work(tab, ["Strap hold 1", "Strap hold 3", "Trim hold 2"])
-  expect hours(tab) == "1 hour left" and advice(tab).ends_with("She's fit to sail.")
-  shifted = sail(tab)[1]
-  expect number_in(shifted).is_near(68.0, 5.0) and tab.count(css(".earned")) == 2
-  expect shares(tab) == ["0", shifted.cut(' ').0, "0"]
+  expect hours(tab) == "1 hour left" and said(tab).ends_with("She's fit to sail.")
+  sail(tab)
+  expect shifted(tab).is_near(68.0, 5.0) and tab.count(css(".earned")) == 2
+  expect shares(tab) == ["0", results(tab)[2].cut(' ').0, "0"]
 }
 
 test "trimming can cure a lean, and the refusal goes at once" {
@@ -129,7 +115,7 @@ test "trimming can cure a lean, and the refusal goes at once" {
   tab.click("Declare her ready")
   expect survey(tab)[0] == "2.2° right" and tab.count(css(".refusal")) == 1
   tab.click("Trim hold 2")
-  expect tab.count(css(".refusal")) == 0 and advice(tab).ends_with("She's settling…")
+  expect tab.count(css(".refusal")) == 0 and said(tab).ends_with("She's settling…")
   wait(20s)
   expect survey(tab)[0] == "Level" or number_in(survey(tab)[0]) <= 0.3
   tab.click("Declare her ready")

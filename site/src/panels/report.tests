@@ -1,5 +1,7 @@
 import test_tabs { css, wait }
-import ../playing { load, load_marigold, open_game, pour, pour_all, shares, tally }
+import ../playing {
+  load, load_marigold, open_game, pour, pour_all, sail, sail_short, shares, tally,
+}
 import ../rules/recordings {
   loose_load, puffin_load, short_load, sinking_load, slack_load, tight_load,
 }
@@ -37,16 +39,13 @@ test "spilling too much costs a star" {
   tab = open_game()
   pour(tab, 45, 100, 11)
   load_marigold(tab)
-  tab.click("Declare her ready")
-  wait(25s)
+  sail(tab)
   expect tab.texts(css("li:not(.earned) .result")) == ["4 bursts, 110 spilled"]
 }
 
 test "an empty ship earns nothing, though nothing in it can shift" {
   tab = open_game()
-  tab.click("Declare her ready")
-  tab.click("Sail anyway")
-  wait(25s)
+  sail_short(tab)
   expect tab.is_visible("She sailed short") and tab.count(css(".earned")) == 0
   expect shares(tab) == ["0", "0", "0"]
 }
@@ -93,8 +92,7 @@ test "a ship that capsizes with her order aboard earns nothing, and spills it al
   tab = open_game()
   load(tab, tight_load.and_then(60, 51, 40))
   expect tally(tab) == ["1,111", "149", "740"]
-  tab.click("Declare her ready")
-  wait(25s)
+  sail(tab)
   expect tab.is_visible("She capsized") and tab.count(css(".earned")) == 0
   expect tally(tab) == ["0", "1,260", "740"] and tab.is_visible("★ 0/21")
 }
@@ -102,8 +100,7 @@ test "a ship that capsizes with her order aboard earns nothing, and spills it al
 test "the shares show which hold cost the Puffin a star" {
   tab = open_game()
   load(tab, puffin_load)
-  tab.click("Declare her ready")
-  wait(25s)
+  sail(tab)
   expect tab.is_visible("103 shifted") and shares(tab) == ["18", "65", "20"]
   expect tab.count(css(".earned")) == 2
 }
@@ -111,8 +108,7 @@ test "the shares show which hold cost the Puffin a star" {
 test "a ship that capsizes has shares too" {
   tab = open_game()
   load(tab, slack_load)
-  tab.click("Declare her ready")
-  wait(25s)
+  sail(tab)
   expect tab.is_visible("She capsized") and tab.is_visible("121 shifted")
   expect shares(tab) == ["8", "90", "23"]
 }
@@ -122,8 +118,7 @@ const lesson = "The swell rolled her over. Grain runs furthest in a wide, slack 
 test "the Heron's briefing and her capsize both blame the wide hold" {
   tab = open_game()
   load(tab, loose_load)
-  tab.click("Declare her ready")
-  wait(25s)
+  sail(tab)
   expect tab.texts(css(".report p")) == [lesson]
   expect tab.is_visible(
     "Narrow and top-heavy, so a long burst swings her hatches away. Loose grain in her wide hold can roll her over in the swell."
@@ -133,9 +128,7 @@ test "the Heron's briefing and her capsize both blame the wide hold" {
 test "a ship that sails short and capsizes gets the same lesson" {
   tab = open_game()
   load(tab, short_load)
-  tab.click("Declare her ready")
-  tab.click("Sail anyway")
-  wait(25s)
+  sail_short(tab)
   expect tab.texts(css(".report p")) == [lesson]
 }
 

@@ -1,15 +1,10 @@
 import test_tabs { BrowserTab, css, wait }
 import ../playing {
-  choose, load, load_marigold, numbers, open_game, pour, pour_all, shares, tally, work,
+  choose, load, load_marigold, numbers, open_game, pour, pour_all, sail, shares, tally, work,
 }
 import ../rules/recordings { curlew_load, meg_load }
 
 with test_tabs
-
-fn sail(tab: BrowserTab) {
-  tab.click("Declare her ready")
-  wait(25s)
-}
 
 test "stars are kept, and a worse try doesn't take them away" {
   set_time_limit(120s)
