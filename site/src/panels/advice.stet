@@ -56,7 +56,7 @@ fn next_step(voyage: Voyage, forecast: Forecast?) -> Text {
   }
 }
 
-fn advice(voyage: Voyage, forecast: Forecast?, is_casting_off: Bool = false) -> Text {
+pub fn advice(voyage: Voyage, forecast: Forecast?, is_casting_off: Bool = false) -> Text {
   if not voyage.is_between_bursts() { return "" }
   burst = voyage.bursts.last()
     else return "She needs {voyage.job.goals.order.with_commas()} measures. Drag in the sky to aim, then pour."
