@@ -1,5 +1,5 @@
 import test_tabs { BrowserTab, css, wait }
-import ../playing { aim, load_marigold, numbers, open_game, work }
+import ../playing { aim, choose, load_marigold, numbers, open_game, pour, work }
 
 with test_tabs
 
@@ -68,4 +68,19 @@ test "the ship is drawn over the sea's tint and waterline, so that neither cross
   tab = open_game()
   expect tab.count(css(".tint, .waterline")) == 2
   expect tab.count(css(".tint ~ .waterline ~ .ship .topsides")) == 1
+}
+
+test "the wind that's shown is the one that the next burst meets" {
+  tab = open_game()
+  choose(tab, "Kittiwake, 0 stars")
+  expect tab.texts(css(".wind")) == ["Wind 6 kn →"]
+  tab.click("Pour 200")
+  wait(1s)
+  expect tab.texts(css(".wind")) == ["Wind 6 kn →"]
+  wait(10s)
+  pour(tab, 45, 45, 1)
+  expect tab.texts(css(".wind")) == ["Wind ← 5 kn"]
+
+  // The sock hangs down, so a clockwise turn swings it to the left.
+  expect numbers(tab, ".sock", "style") == [50.0]
 }
