@@ -10,13 +10,18 @@ fn account(voyage: Voyage) -> (Int, Int, Int) {
   (voyage.cargo.ashore, voyage.cargo.aboard(), voyage.cargo.spilled)
 }
 
-// A voyage that has this much in each hold, and has been left to settle.
-fn laden(loads: [Int], job: Job = box_job) -> Voyage {
-  cargo = stowed(job.ship, loads, supply: job.supply)
+// She's left to come to rest with this cargo, at the quay or else on the crossing that's given.
+fn resting_with(job: Job, cargo: Cargo, crossing: Crossing? = none) -> Voyage {
   bursts = [Burst { aim: Aim {}, wind: 0, stowed: cargo.aboard(), spilled: cargo.spilled }]
-  var voyage = Voyage { ..Voyage(job), cargo, bursts, phase: :settling }
+  phase: Phase = if crossing is none { :settling } else { :at_sea }
+  var voyage = Voyage { ..Voyage(job), cargo, bursts, crossing, phase }
   run_out(edit voyage)
   voyage
+}
+
+// She has this much in each hold, spread level.
+pub fn laden(loads: [Int], job: Job = box_job) -> Voyage {
+  resting_with(job, stowed(job.ship, loads, supply: job.supply))
 }
 
 test "each burst is recorded with what became of it" {
@@ -155,15 +160,17 @@ test "a ship that comes to rest with a hatch underwater sinks" {
   expect laden([], job: job).phase == :lost
 }
 
-// A box that's this much off balance, left to settle with one step of four measures in it.
-fn with_step(offset: F64, hold: Size) -> Voyage {
+// A box whose own weight is this far to seaward of her keel.
+fn off_balance(offset: F64) -> Job {
   ship = Ship { ..box_ship, empty: Weight { amount: 32.0, center: at(offset, 3.0) } }
-  var cargo = stowed(ship, [], supply: box_job.supply)
-  for _ in 0..4 { cargo.stow(hold, 0) }
-  bursts = [Burst { aim: Aim {}, wind: 0, stowed: 4 }]
-  var voyage = Voyage { ..Voyage(Job { ..box_job, ship }), cargo, bursts, phase: :settling }
-  run_out(edit voyage)
-  voyage
+  Job { ..box_job, ship }
+}
+
+// A box's whole cargo is one step of this many measures, in the first column of a hold.
+fn step_in(hold: Size, measures: Int) -> Cargo {
+  var cargo = stowed(box_ship, [], supply: box_job.supply)
+  for _ in 0..measures { cargo.stow(hold, 0) }
+  cargo
 }
 
 test "a ship isn't moored while the last of her roll has left a pile about to slide" {
@@ -173,7 +180,7 @@ test "a ship isn't moored while the last of her roll has left a pile about to sl
   var stands = 0.0, slides = 1.0
   for _ in 0..40 {
     offset = (stands + slides) / 2.0
-    var voyage = with_step(offset, hold)
+    var voyage = resting_with(off_balance(offset), step_in(hold, 4))
     if voyage.cargo.piles[hold].columns[0].level == 4 { stands = offset } else { slides = offset }
     expect voyage.phase == :moored and not voyage.cargo.slide(voyage.pose.lean, 23.0)
   }
@@ -183,15 +190,10 @@ test "a ship isn't moored while the last of her roll has left a pile about to sl
 
 // A box that's this much off balance, left to steady after the swell with one measure in it.
 fn sailed_off_balance(offset: F64, hold: Size) -> Voyage {
-  ship = Ship { ..box_ship, empty: Weight { amount: 32.0, center: at(offset, 3.0) } }
-  var cargo = stowed(ship, [], supply: box_job.supply)
-  cargo.stow(hold, 0)
-  bursts = [Burst { aim: Aim {}, wind: 0, stowed: 1 }]
+  cargo = step_in(hold, 1)
   var crossing = Crossing(cargo)
   while not crossing.is_over() { crossing.advance(cargo, 0.0) }
-  var voyage = Voyage { ..Voyage(Job { ..box_job, ship }), cargo, bursts, crossing, phase: :at_sea }
-  run_out(edit voyage)
-  voyage
+  resting_with(off_balance(offset), cargo, crossing: crossing)
 }
 
 test "a ship doesn't arrive while the last of her roll has left a pile about to slide" {
@@ -245,32 +247,4 @@ test "a ship has stopped rolling by the time that she arrives" {
   voyage = sailed([330, 320, 330])
   expect hydrostatics.lever(box_ship, voyage.cargo, voyage.pose.lean - 0.05) > 0.0
   expect hydrostatics.lever(box_ship, voyage.cargo, voyage.pose.lean + 0.05) < 0.0
-}
-
-fn can_deliver(loads: [Int], job: Job) -> Bool {
-  var voyage = laden(loads, job: job)
-  voyage.cargo.aboard() >= job.goals.order and voyage.depart()
-}
-
-// The silo would run out before her big holds were both full, so this one has more.
-const well_supplied_curlew = Job { ..fleet.curlew, supply: 3200 }
-
-test "the Curlew's order can't pass with either of her big holds full or empty" {
-  set_time_limit(120s)
-  capacities = well_supplied_curlew.ship.capacities().map(columns => columns.sum(n => Int(n)))
-  (fixed, other) = each((0, 2), (2, 0))
-  var loads = [0, 0, 0]
-  loads[fixed] = each(0, 1) * capacities[fixed]
-  for eighths in 0..=8 {
-    for quarters in 0..=4 {
-      loads[other] = capacities[other] * eighths / 8
-      loads[1] = capacities[1] * quarters / 4
-      expect not can_deliver(loads, well_supplied_curlew)
-    }
-  }
-}
-
-test "it passes with both slack, and they would take 14 hours to strap" {
-  expect can_deliver([600, 0, 910], well_supplied_curlew)
-  expect Voyage(fleet.curlew).cargo.piles.map(pile => gang.price(:strap, pile)) == [5, 2, 9]
 }
