@@ -1,9 +1,10 @@
 // Measures the page in a real browser.
-import test_tabs { BoundingBox, BrowserTab, css, wait }
-import ./playing { aim, choose, is_inside, load, load_marigold, open_game, pour, sail }
+import test_tabs { BrowserTab, css, wait }
+import ./playing { aim, choose, load, load_marigold, open_game, pour, sail }
 import ./rules/fleet
 import ./rules/recordings { empress_load, loose_load, sinking_load, tight_load }
 import ./rules/score { Verdict }
+import ./screens { Screen, edge_screens, is_inside, widths }
 
 with test_tabs
 
@@ -61,24 +62,17 @@ test "in a short window, the result shows whole" {
     sail(tab)
     expect tab.is_visible(headline)
     expect_whole_result(tab)
-    screen = BoundingBox { x: 0.0, y: 0.0, width: 1280.0, height: 560.0 }
-    expect is_inside(tab.bounding_box(css(".report")), screen)
+    Screen { width: 1280, height: 560 }.expect_in_view(tab, [".report"])
   }
 }
-
-// The layout changes at widths of 640 and 928, and at a height of 480.
-const widths = [320, 639, 640, 927, 928, 1280, 1920]
-const heights = [375, 480, 560, 640, 1080]
 
 test "in any window, the widest readings fit their dials" {
   set_time_limit(120s)
   tab = open_game()
   aim(tab, 75, 100, 60)
-  for width in widths {
-    for height in heights {
-      tab.resize(width, height)
-      expect_neat_dials(tab, is_stacked: width < 640 or height < 480)
-    }
+  for screen in edge_screens() {
+    tab.resize(screen.width, screen.height)
+    expect_neat_dials(tab, is_stacked: screen.width < 640 or screen.height < 480)
   }
 }
 
@@ -97,11 +91,9 @@ test "in any window, every result shows whole" {
   if verdict != :swamped { tab.click("Declare her ready") }
   if verdict == :short { tab.click("Sail anyway") }
   wait(25s)
-  for width in widths {
-    for height in heights {
-      tab.resize(width, height)
-      expect_whole_result(tab)
-    }
+  for screen in edge_screens() {
+    tab.resize(screen.width, screen.height)
+    expect_whole_result(tab)
   }
 }
 
@@ -123,10 +115,7 @@ test "on a phone, the order and the amounts show with the picture and Pour" {
   load(tab, empress_load.first(1).and_then(45, 100, 3))
   expect tab.texts(css(".glance dt")) == ["Order", "Aboard", "Spilled"]
   expect tab.texts(css(".glance dd")) == ["2,200", "470", "30"]
-  screen = BoundingBox { x: 0.0, y: 0.0, width: 390.0, height: 800.0 }
-  for part in [".scene", ".glance", "#pour"] {
-    expect is_inside(tab.bounding_box(css(part)), screen)
-  }
+  Screen { width: 390, height: 800 }.expect_in_view(tab, [".scene", ".glance", "#pour"])
 
   // Two lines of 12 pixels are at least 24 high. The Empress leaves the label the least room.
   label = tab.bounding_box(css(".two-lines"))
@@ -139,14 +128,12 @@ test "in any window, the gang's buttons have room for their words" {
   choose(tab, "Empress, 0 stars")
   pour(tab, 30, 47, 10)
   tab.click("Strap hold 3")
-  for width in widths {
-    for height in heights {
-      tab.resize(width, height)
-      buttons = tab.bounding_boxes(css(".work button"))
-      for i, words in tab.bounding_boxes(css(".offer")) { expect is_inside(words, buttons[i]) }
-      for i, words in tab.bounding_boxes(css(".why")) { expect words.width <= buttons[i].width }
-      expect not tab.overflows_horizontally(css("html"))
-    }
+  for screen in edge_screens() {
+    tab.resize(screen.width, screen.height)
+    buttons = tab.bounding_boxes(css(".work button"))
+    for i, words in tab.bounding_boxes(css(".offer")) { expect is_inside(words, buttons[i]) }
+    for i, words in tab.bounding_boxes(css(".why")) { expect words.width <= buttons[i].width }
+    expect not tab.overflows_horizontally(css("html"))
   }
 }
 
@@ -182,13 +169,12 @@ test "on a phone, Trim and sail scrolls to the picture, unless it's dimmed" {
 }
 
 test "on a laptop, the Empress's holds are in one row, and she can be declared without scrolling" {
-  tab = open_game()
-  tab.resize(1366, 680)
+  laptop = Screen { width: 1366, height: 680 }
+  tab = laptop.open()
   choose(tab, "Empress, 0 stars")
   holds = tab.bounding_boxes(css(".hold"))
   expect holds.size == 5 and holds.all(hold => hold.y == holds[0].y and hold.y < 640.0)
-  screen = BoundingBox { x: 0.0, y: 0.0, width: 1366.0, height: 680.0 }
-  expect is_inside(tab.bounding_box(css("#declare")), screen)
+  laptop.expect_in_view(tab, ["#declare"])
 }
 
 test "on a phone, the help opens at its top" {

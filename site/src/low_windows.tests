@@ -1,14 +1,11 @@
 // Plays in windows that are too low for the picture to have their whole width.
 import random
-import test_tabs { BoundingBox, BrowserTab, css, wait }
-import ./playing {
-  choose, dials, is_inside, load, on_page, open_game, open_phone, pour, sail, sail_short,
-}
+import test_tabs { BrowserTab, css, wait }
+import ./playing { choose, dials, load, on_page, open_game, open_phone, pour, sail, sail_short }
 import ./rules/recordings { loose_load }
+import ./screens { Screen, edge_screens }
 
 with test_tabs
-
-data Screen { width: Int, height: Int, has_touch: Bool }
 
 const low_screens = [
   Screen { width: 844, height: 390, has_touch: true },
@@ -17,32 +14,20 @@ const low_screens = [
   Screen { width: 910, height: 430, has_touch: false },
 ]
 
-fn Screen.open(self) -> BrowserTab {
-  tab = if @has_touch { open_phone() } else { open_game() }
-  tab.resize(@width, @height)
-  tab
-}
-
 // A page scrolls by whole pixels, so an edge may be out by part of one.
-fn Screen.shows(self, box: BoundingBox) -> Bool {
-  is_inside(box, BoundingBox { x: 0.0, y: -1.0, width: F64(@width), height: F64(@height) + 2.0 })
-}
-
-fn Screen.expect_in_view(self, tab: BrowserTab, parts: [Str]) {
-  expect parts.filter(part => not @shows(tab.bounding_box(css(part)))).is_empty()
-}
+const slack = 1.0
 
 // Scrolls down, from a point that's given as fractions of the screen.
-fn Screen.swipe(self, tab: BrowserTab, across: F64, down: F64) {
-  if not @has_touch { return tab.scroll_by(css("main"), 0.0, 120.0) }
-  (top, x, y) = on_page(tab, across * F64(@width), down * F64(@height))
+fn swipe(screen: Screen, tab: BrowserTab, across: F64, down: F64) {
+  if not screen.has_touch { return tab.scroll_by(css("main"), 0.0, 120.0) }
+  (top, x, y) = on_page(tab, across * F64(screen.width), down * F64(screen.height))
   tab.finger_down(top, x, y)
   tab.finger_move(top, x, y - 120.0)
   tab.finger_up()
 }
 
-fn Screen.refuse_marigold(self) -> BrowserTab {
-  tab = @open()
+fn refuse_marigold(screen: Screen) -> BrowserTab {
+  tab = screen.open()
   pour(tab, 30, 15, 40)
   tab.click("Declare her ready")
   tab
@@ -50,27 +35,30 @@ fn Screen.refuse_marigold(self) -> BrowserTab {
 
 test "in a low window, the whole picture shows with Pour from the start" {
   screen = low_screens[each(0..low_screens.size)]
-  screen.expect_in_view(screen.open(), [".scene", ".advice", "#pour"])
+  screen.expect_in_view(screen.open(), [".scene", ".advice", "#pour"], slack: slack)
 }
 
 test "in a low window, a refusal shows with the whole picture and Pour" {
   set_time_limit(120s)
   screen = low_screens[each(0..low_screens.size)]
-  tab = screen.refuse_marigold()
+  tab = refuse_marigold(screen)
   expect tab.texts(css(".refusal")) == ["Departure refused: she leans past the limit."]
-  screen.expect_in_view(tab, [".scene", ".refusal", ".advice", "#pour"])
+  screen.expect_in_view(tab, [".scene", ".refusal", ".advice", "#pour"], slack: slack)
 }
 
 test "in a low window, swipes or the wheel then reach every control, and don't aim" {
   set_time_limit(180s)
   screen = low_screens[each(0..low_screens.size)]
   across = each(0.4, 0.85)
-  tab = screen.refuse_marigold()
+  tab = refuse_marigold(screen)
   controls = css(".dock :is(button, input), aside button")
   var is_seen = List.filled(tab.count(controls), false)
   for _ in 0..8 {
-    for i, box in tab.bounding_boxes(controls) { is_seen[i] = is_seen[i] or screen.shows(box) }
-    screen.swipe(tab, across, 0.75)
+    for i, box in tab.bounding_boxes(controls) {
+      is_seen[i] = is_seen[i] or screen.shows(box, slack: slack)
+    }
+
+    swipe(screen, tab, across, 0.75)
   }
 
   expect not is_seen.has(false) and dials(tab) == ["30°", "15%", "4.0 s"]
@@ -91,26 +79,17 @@ test "in a low window, a result shows with the picture, and its button can be pr
   screen = low_screens[each(0..low_screens.size)]
   tab = screen.open()
   sail_short(tab)
-  screen.expect_in_view(tab, [".scene", ".report", "#pour"])
+  screen.expect_in_view(tab, [".scene", ".report", "#pour"], slack: slack)
   tab.tap("Load her again")
-  screen.expect_in_view(tab, [".scene", ".advice", "#pour"])
+  screen.expect_in_view(tab, [".scene", ".advice", "#pour"], slack: slack)
 }
 
-// Half of the drawn ones are under 640 pixels high. The rest are on either side of the layout's
-// changes.
-fn any_screens(has_touch: Bool) -> List<Screen> {
-  var screens = List<Screen>(), draw = random.new(26)
+// These are the layout's edges, and 60 drawn windows of which half are under 640 pixels high.
+fn any_screens() -> List<Screen> {
+  var screens = edge_screens(), draw = random.new(26)
   for i in 0..60 {
     height = 320 + draw.below(if i % 2 == 0 { 320 } else { 760 })
-    screens.push(Screen {
-      width: 320 + draw.below(if i % 3 == 0 { 1600 } else { 700 }),
-      height,
-      has_touch,
-    })
-  }
-
-  for width in [320, 401, 599, 639, 640, 927, 928, 1920] {
-    for height in [320, 479, 480, 639, 640] { screens.push(Screen { width, height, has_touch }) }
+    screens.push(Screen { width: 320 + draw.below(if i % 3 == 0 { 1600 } else { 700 }), height })
   }
 
   screens
@@ -124,7 +103,7 @@ test "in any window, the answer to a declaration shows with the whole picture an
   choose(tab, "{ship}, 0 stars")
   pour(tab, 30, force, 40)
   var cramped = List<(Int, Int)>()
-  for screen in any_screens(has_touch) {
+  for screen in any_screens() {
     tab.resize(screen.width, screen.height)
     tab.scroll_by(css("main"), 0.0, 5000.0)
     tab.press_in("Declare her ready", "r")
@@ -134,7 +113,7 @@ test "in any window, the answer to a declaration shows with the whole picture an
     // A finger in the sky aims, so a fifth of the screen has to be left for scrolling.
     picture = tab.bounding_box(css(".scene"))
     has_room = picture.width * picture.height <= 0.8 * F64(screen.width * screen.height)
-    if not has_room or not parts.all(part => screen.shows(part)) {
+    if not has_room or not parts.all(part => screen.shows(part, slack: slack)) {
       cramped.push((screen.width, screen.height))
     }
   }
@@ -149,7 +128,7 @@ test "in any window, a result fits on the screen" {
   load(tab, loose_load)
   sail(tab)
   expect tab.is_visible("She capsized")
-  for screen in any_screens(true) {
+  for screen in any_screens() {
     tab.resize(screen.width, screen.height)
     expect tab.bounding_box(css(".report")).height <= F64(screen.height)
   }

@@ -1,5 +1,5 @@
 // Steps and readings that the page's tests share.
-import test_tabs { BoundingBox, BrowserTab, css, open_blank_tab, open_tab, wait }
+import test_tabs { BrowserTab, css, open_blank_tab, open_tab, wait }
 import ./rules/recordings { Load, usual_load }
 
 pub fn open_game() -> BrowserTab { made_quick(open_tab("/")) }
@@ -120,11 +120,6 @@ pub fn numbers(tab: BrowserTab, selector: Str, attribute: Str) -> List<F64> {
   text = tab.attribute(css(selector), attribute) else panic("there's no such attribute")
   spaced = text.bytes.map(byte => if byte is '0'..='9' | '.' | '-' { byte } else { ' ' })
   spaced.utf8_lossy().split(' ').list().filter_map(word => word.to_float())
-}
-
-pub fn is_inside(inner: BoundingBox, outer: BoundingBox) -> Bool {
-  outer.x <= inner.x <= outer.x + outer.width - inner.width
-    and outer.y <= inner.y <= outer.y + outer.height - inner.height
 }
 
 // Returns whatever is on top of the page, and where a point of the screen is in that.
