@@ -1,8 +1,11 @@
 // Plays in windows that are too low for the picture to have their whole width.
 import random
 import test_tabs { BrowserTab, css, wait }
-import ./playing { choose, dials, load, on_page, open_game, open_phone, pour, sail, sail_short }
-import ./rules/recordings { loose_load }
+import ./playing {
+  aim, choose, dials, load, on_page, open_game, open_phone, pour, pour_all, results, said, sail,
+  sail_short, shares,
+}
+import ./rules/recordings { loose_load, usual_load }
 import ./screens { Screen, edge_screens }
 
 with test_tabs
@@ -82,6 +85,24 @@ test "in a low window, a result shows with the picture, and its button can be pr
   screen.expect_in_view(tab, [".scene", ".report", "#pour"], slack: slack)
   tab.tap("Load her again")
   screen.expect_in_view(tab, [".scene", ".advice", "#pour"], slack: slack)
+}
+
+test "turning a phone during a burst or at sea changes nothing in the voyage" {
+  set_time_limit(120s)
+  tab = open_phone()
+  pour_all(tab, usual_load.bursts[..2])
+  aim(tab, 30, 36, 40)
+  tab.tap("Pour 400")
+  wait(2s)
+  tab.resize(844, 390)
+  wait(20s)
+  expect said(tab) == "400 in, 0 spilled. She's fit to sail."
+  tab.tap("Declare her ready")
+  wait(3s)
+  tab.resize(390, 800)
+  wait(25s)
+  expect results(tab) == ["The cargo held", "1,200 aboard", "98 shifted", "3 bursts, 0 spilled"]
+  expect shares(tab) == ["21", "35", "42"]
 }
 
 // These are the layout's edges, and 60 drawn windows of which half are under 640 pixels high.

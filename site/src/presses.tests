@@ -122,6 +122,27 @@ test "quick presses of a shovel all count" {
   expect tally(tab) == ["1,000", "200", "800"]
 }
 
+test "quick presses of Mute all count" {
+  tab = open_game()
+  tab.double_click("Mute")
+  expect tab.attribute("Mute", "aria-pressed") == "true"
+  for is_muted in ["false", "true"] {
+    click_at(tab, middle(tab, "Mute"))
+    expect tab.attribute("Mute", "aria-pressed") == is_muted
+  }
+}
+
+test "Enter, Tab and Enter at once loses the second Enter, and a later one works" {
+  tab = open_game()
+  pour(tab, 30, 15, 40)
+  tab.focus("Trim hold 1")
+  for key in ["enter", "tab", "enter"] { tab.press(key) }
+  expect hours(tab) == "5 hours left" and tab.is_focused("Strap hold 1")
+  wait(1500ms)
+  tab.press("enter")
+  expect hours(tab) == "1 hour left" and logbook(tab)[1..] == ["Trimmed hold 1", "Strapped hold 1"]
+}
+
 test "quick presses of two neighbors both count, however close they are" {
   tab = open_game()
   pour(tab, 30, 15, 40)

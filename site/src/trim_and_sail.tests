@@ -2,7 +2,7 @@
 import test_tabs { BrowserTab, css, wait }
 import ./playing {
   aim, expect_no_effect, hours, load, load_marigold, loads, logbook, open_game, pour, pour_all,
-  press_dimmed, results, said, survey, tally, work,
+  press_dimmed, results, said, shares, survey, tally, work,
 }
 import ./rules/recordings { curlew_load, loose_load, puffin_load, slack_load, usual_load }
 
@@ -157,6 +157,19 @@ test "aiming doesn't call it off, and nor does a press that does nothing" {
   for button in ["Start over", "Carry on"] { tab.click(button) }
   expect tab.value("Angle") == "50" and tab.is_visible("Casting off…")
   expect_result(tab, "4 hours left", shifted: 69.0, stars: 2)
+}
+
+test "she sails behind the question of giving up, and carrying on shows her result" {
+  set_time_limit(120s)
+  tab = open_game()
+  load_marigold(tab)
+  tab.press("t")
+  tab.click("Start over")
+  wait(40s)
+  expect tab.is_visible("Give up on this load?") and tab.texts(css(".total")) == ["★ 3/21"]
+  tab.click("Carry on")
+  expect results(tab) == ["The cargo held", "1,200 aboard", "48 shifted", "3 bursts, 0 spilled"]
+  expect shares(tab) == ["16", "16", "16"]
 }
 
 fn expect_dimmed(tab: BrowserTab) { expect_no_effect(tab, "Trim and sail", keys: ["enter", "t"]) }

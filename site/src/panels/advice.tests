@@ -1,6 +1,7 @@
 import test_tabs { BrowserTab, css, wait }
 import ../playing {
-  hours, load, load_marigold, loads, open_game, pour, results, said, sail, sail_short, survey, work,
+  hours, load, load_marigold, loads, open_game, pour, results, said, sail, sail_short, shares,
+  survey, work,
 }
 import ../rules/recordings {
   deep_load, leaning_load, loose_load, short_load, slack_load, tender_load, tight_load,
@@ -165,6 +166,22 @@ test "a fit ship that trimming would capsize is warned of, and either button sti
   } else {
     expect results(tab)[1] == "942 aboard" and tab.count(css(".earned")) == 1
   }
+}
+
+test "that warning goes once both her narrow holds are strapped, and she can be trimmed safely" {
+  set_time_limit(180s)
+  tab = open_game()
+  load(tab, tender_load)
+  expect loads(tab)[0] == "432" and tab.texts(css(".room"))[0] == "Full"
+  expect tab.texts(css(".why"))[0] == "It's level"
+  work(tab, ["Strap hold 1"])
+  expect hours(tab) == "4 hours left" and said(tab) == "22 in, 8 spilled. {loss_warning}"
+  work(tab, ["Strap hold 3"])
+  expect said(tab) == "22 in, 8 spilled. She's fit to sail." and not looks_alarming(tab)
+  tab.click("Trim and sail 1 h")
+  wait(30s)
+  expect results(tab)[..3] == ["The cargo shifted", "942 aboard", "69 shifted"]
+  expect shares(tab) == ["0", "69", "0"] and tab.count(css(".earned")) == 1
 }
 
 test "a fit ship that trimming would leave leaning is warned of, and her hours stay spent" {

@@ -1,6 +1,11 @@
 import test_tabs { BrowserTab, css, wait }
-import ../playing { choose, load, load_marigold, open_game, pour, work }
-import ../rules/recordings { curlew_load }
+import ../playing { choose, load, load_marigold, open_game, pour, said, sail, shares, tally, work }
+import ../rules/recordings { curlew_load, empress_load }
+
+// The open logbook's cells, apart from the empty ones.
+fn cells(tab: BrowserTab) -> Text {
+  tab.texts(css(".logbook td")).filter(text => not text.is_empty()).join(" | ")
+}
 
 test "the logbook lists each burst with what became of it" with test_tabs {
   tab = open_game()
@@ -11,8 +16,8 @@ test "the logbook lists each burst with what became of it" with test_tabs {
   pour(tab, 45, 100, 4)
   tab.click("Logbook")
   expect tab.bounding_box(css("th:last-child")).x < tab.bounding_box("Close").x
-  rows = tab.texts(css(".logbook td")).filter(text => not text.is_empty()).join(" | ")
-  expect rows == "1 | 30° | 41% | 2.5 s | Calm | 250 | 0 | 2 | 45° | 100% | 0.4 s | Calm | 0 | 40"
+  expect cells(tab)
+    == "1 | 30° | 41% | 2.5 s | Calm | 250 | 0 | 2 | 45° | 100% | 0.4 s | Calm | 0 | 40"
 }
 
 test "each burst is listed with the wind that it met" with test_tabs {
@@ -21,6 +26,31 @@ test "each burst is listed with the wind that it met" with test_tabs {
   for _ in 0..2 { pour(tab, 45, 45, 1) }
   tab.click("Logbook")
   expect tab.texts(css(".logbook td:nth-child(5)")) == ["← 4 kn", "5 kn →"]
+}
+
+test "the Empress's winds come round again after six bursts" with test_tabs {
+  set_time_limit(120s)
+  tab = open_game()
+  load(tab, empress_load.and_then(45, 100, 1))
+  tab.click("Logbook")
+  expect tab.texts(css(".logbook td:nth-child(5)"))
+    == ["← 4 kn", "5 kn →", "8 kn →", "← 6 kn", "3 kn →", "7 kn →"]
+  tab.click("Close")
+  expect tab.texts(css(".wind")) == ["Wind ← 4 kn"]
+  sail(tab)
+  expect tally(tab)[..2] == ["2,202", "18"] and tab.count(css(".earned")) == 3
+  expect shares(tab) == ["33", "0", "0", "0", "0"]
+}
+
+test "a burst that empties the silo is listed with the duration that was set" with test_tabs {
+  tab = open_game()
+  for _ in 0..3 { pour(tab, 45, 100, 60) }
+  pour(tab, 30, 41, 60)
+  expect tally(tab) == ["200", "1,800", "0"]
+  expect said(tab)
+    == "200 in, 0 spilled. There's too little left to fill the order, so you may want to start over."
+  tab.click("Logbook")
+  expect cells(tab).ends_with("| 4 | 30° | 41% | 6.0 s | Calm | 200 | 0")
 }
 
 test "work is listed in order among the bursts, and only bursts are numbered" with test_tabs {
@@ -32,8 +62,7 @@ test "work is listed in order among the bursts, and only bursts are numbered" wi
   pour(tab, 30, 36, 5)
   work(tab, ["Trim hold 3", "Trim hold 1"])
   tab.click("Logbook")
-  rows = tab.texts(css(".logbook td")).filter(text => not text.is_empty()).join(" | ")
-  expect rows
+  expect cells(tab)
     == [
       "1 | 30° | 15% | 4.0 s | Calm | 400 | 0",
       "2 | 30° | 58% | 4.0 s | Calm | 400 | 0",
@@ -74,8 +103,7 @@ test "on a phone, every burst and trim shows whole, with no scrolling sideways" 
   wait(30s)
   tab.click("Logbook")
   wait(1s)
-  rows = tab.texts(css(".logbook td")).filter(text => not text.is_empty()).join(" | ")
-  expect rows
+  expect cells(tab)
     == [
       "1 | 45° | 16% | 3.1 s | Calm | 310 | 0",
       "2 | 45° | 61% | 4.5 s | Calm | 450 | 0",

@@ -1,9 +1,10 @@
 import test_tabs { css, wait }
 import ../playing {
-  load, load_marigold, open_game, pour, pour_all, sail, sail_short, shares, tally,
+  dials, hours, load, load_marigold, open_game, pour, pour_all, results, sail, sail_short, shares,
+  tally,
 }
 import ../rules/recordings {
-  loose_load, puffin_load, short_load, sinking_load, slack_load, tight_load,
+  curlew_load, loose_load, puffin_load, short_load, sinking_load, slack_load, tight_load,
 }
 import ../rules/samples { pour_into, run_out }
 import ../rules/spout { Aim }
@@ -33,6 +34,20 @@ test "a well loaded ship earns three stars" {
 
   tab.click("Load her again")
   expect tally(tab) == ["0", "0", "2,000"] and tab.is_focused("Pour 200")
+}
+
+test "the last ship has no Next ship, and loading her again resets all but Forces" {
+  set_time_limit(120s)
+  tab = open_game()
+  load(tab, curlew_load)
+  tab.click("Forces")
+  sail(tab)
+  expect results(tab)[2] == "205 shifted" and tab.count(css(".earned")) == 2
+  expect tab.texts(css(".report button")) == ["Load her again"] and tab.is_focused("Load her again")
+  tab.press("enter")
+  expect tab.texts(css(".ship-name")) == ["Curlew"] and tally(tab) == ["0", "0", "2,200"]
+  expect hours(tab) == "6 hours left" and dials(tab) == ["45°", "45%", "2.0 s"]
+  expect tab.is_checked("Forces") and tab.count(css(".force")) == 2
 }
 
 test "spilling too much costs a star" {
