@@ -16,9 +16,9 @@ var berth = Berth(fleet.jobs[@job_number])
 
 // Views read these parts, so that each is redrawn only when its own part changes.
 pub live voyage = @berth.voyage
-pub live forecast = @berth.forecast
-pub live is_refused = @berth.is_refused
-pub live is_casting_off = @berth.is_casting_off
+pub live forecast = @berth.forecast()
+pub live is_refused = @berth.is_refused()
+pub live is_casting_off = @berth.is_casting_off()
 pub live price_to_trim_and_sail = @berth.price_to_trim_and_sail()
 pub live job = @voyage.job
 pub live phase = @voyage.phase

@@ -47,15 +47,15 @@ test "in any game, the advice for a lean can be followed" (number: u8, turns: [(
 
 // The player may fiddle with the spout, and let time pass, before pressing either button.
 fn expect_true_advice(take berth: Berth, idle_aim: Aim) {
-  text = advice(berth.voyage, berth.forecast)
+  text = advice(berth.voyage, berth.forecast())
   has_order = berth.voyage.cargo.aboard() >= berth.voyage.job.goals.order
   berth.set_aim(idle_aim)
   berth.advance()
-  expect advice(berth.voyage, berth.forecast) == text
+  expect advice(berth.voyage, berth.forecast()) == text
 
   var trimmed = copy berth
   trimmed.trim_and_sail()
-  can_trim = trimmed.is_casting_off
+  can_trim = trimmed.is_casting_off()
   wait_until_still(edit trimmed)
 
   berth.declare_ready()
@@ -64,7 +64,7 @@ fn expect_true_advice(take berth: Berth, idle_aim: Aim) {
   expect text.ends_with("She's fit to sail.")
     == (is_fit and (not can_trim or trimmed.voyage.phase == :arrived))
   expect text.ends_with(loss_warning) == (is_fit and trimmed.voyage.phase == :lost)
-  expect text.ends_with(refusal_warning) == (is_fit and trimmed.is_refused)
+  expect text.ends_with(refusal_warning) == (is_fit and trimmed.is_refused())
   expect text.ends_with(capsize_warning) == (has_order and berth.voyage.phase == :lost)
 }
 

@@ -7,14 +7,14 @@ test "shoveling an empty hold leaves a refusal standing" {
   var berth = Berth(fleet.crooked_meg)
   berth.declare_ready()
   berth.shovel_out(0)
-  expect berth.is_refused and berth.voyage.phase == :moored
+  expect berth.is_refused() and berth.voyage.phase == :moored
 }
 
 test "work that can't be done leaves a refusal standing" (work: Work) {
   var berth = Berth(fleet.crooked_meg)
   berth.declare_ready()
   berth.work_on(0, work)
-  expect berth.is_refused and berth.voyage.phase == :moored
+  expect berth.is_refused() and berth.voyage.phase == :moored
 }
 
 // The holds are numbered from 1, as the page shows them.
@@ -29,7 +29,7 @@ test "the widest hold is trimmed first, then the lower number, until the hours r
   wait_until_still(edit berth)
   expect berth.price_to_trim_and_sail() == order.size
   berth.trim_and_sail()
-  expect trimmed(berth) == order and berth.is_casting_off
+  expect trimmed(berth) == order and berth.is_casting_off()
 }
 
 test "with heaps but no hours, there's no trimming and no sailing" {
@@ -39,7 +39,7 @@ test "with heaps but no hours, there's no trimming and no sailing" {
   wait_until_still(edit berth)
   before = copy berth
   berth.trim_and_sail()
-  expect berth.forecast == :arrives(none) and not berth.voyage.cargo.piles[2].is_level()
+  expect berth.forecast() == :arrives(none) and not berth.voyage.cargo.piles[2].is_level()
   expect berth.price_to_trim_and_sail() is none and berth == before
 }
 
@@ -47,12 +47,12 @@ test "a ship that her trims leave leaning is refused, and doesn't sail once she'
   var berth = loaded(loose_load)
   berth.trim_and_sail()
   wait_until_still(edit berth)
-  expect berth.is_refused and berth.voyage.faults() == [:leans_too_far]
+  expect berth.is_refused() and berth.voyage.faults() == [:leans_too_far]
 
   aim = aimed_at(berth.voyage, 2, Aim { angle: 30, tenths: 9 })
   pour_from(edit berth, aim)
   wait_until_still(edit berth)
-  expect berth.voyage.phase == :moored and berth.forecast is not none
+  expect berth.voyage.phase == :moored and berth.forecast() is not none
 }
 
 // A plain account of the button, in terms of the moves that a player could make by hand.
