@@ -16,6 +16,7 @@ var berth = Berth(fleet.jobs[@job_number])
 
 // Views read these parts, so that each is redrawn only when its own part changes.
 pub live voyage = @berth.voyage
+pub live status = @berth.status
 pub live forecast = @berth.forecast()
 pub live is_refused = @berth.is_refused()
 pub live is_casting_off = @berth.is_casting_off()

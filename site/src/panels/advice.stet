@@ -1,17 +1,22 @@
 // A line under the picture that says what the last burst did, and what to do next.
 import ../harbor
-import ../rules/forecast { Forecast, Mishap }
+import ../rules/berth { Status }
+import ../rules/forecast { Forecast }
 import ../rules/pile { Pile }
 import ../rules/voyage { Voyage }
 
-// The piles on the side that she leans toward if `side` is 1, or on the other if it's -1.
-fn piles_on(voyage: Voyage, side: F64) -> List<Pile> {
+// A warning is shown in red.
+pub data Line { words: Text, is_warning: Bool = false }
+
+type Side = left | right
+
+fn piles_on(voyage: Voyage, side: Side) -> List<Pile> {
   var piles = List<Pile>()
   for i, hold in voyage.job.ship.holds {
     // Rounding keeps a hold that's amidships from counting for either side.
-    if hold.middle().round_to(2) * voyage.pose.lean * side > 0.0 {
-      piles.push(voyage.cargo.piles[i])
-    }
+    middle = hold.middle().round_to(2)
+    is_on_side = if side == :left { middle < 0.0 } else { middle > 0.0 }
+    if is_on_side { piles.push(voyage.cargo.piles[i]) }
   }
 
   piles
@@ -19,27 +24,22 @@ fn piles_on(voyage: Voyage, side: F64) -> List<Pile> {
 
 // Straps cost hours, so cutting them is the last resort.
 fn cure_for_lean(voyage: Voyage) -> Text {
-  (low, high) = if voyage.pose.lean < 0.0 { ("left", "right") } else { ("right", "left") }
-  with_room = piles_on(voyage, -1.0).filter(pile => voyage.cargo.ashore > 0 and not pile.is_full())
-  with_grain = piles_on(voyage, 1.0).filter(pile => pile.measures() > 0)
+  (low, high): (Side, Side) = if voyage.pose.lean < 0.0 { (:left, :right) } else { (:right, :left) }
+  with_room = piles_on(voyage, high).filter(pile => voyage.cargo.ashore > 0 and not pile.is_full())
+  with_grain = piles_on(voyage, low).filter(pile => pile.measures() > 0)
   if with_room.any(pile => not pile.is_strapped) {
-    "She leans {low}, and needs weight on the {high}."
+    "She leans {low.name}, and needs weight on the {high.name}."
   } else if with_grain.any(pile => not pile.is_strapped) or (with_room + with_grain).is_empty() {
-    "She leans {low}, so shovel some out on that side."
+    "She leans {low.name}, so shovel some out on that side."
   } else if not with_room.is_empty() {
-    "She leans {low}, so cut the straps on the {high} and pour there."
+    "She leans {low.name}, so cut the straps on the {high.name} and pour there."
   } else {
-    "She leans {low}, so cut the straps on that side and shovel."
+    "She leans {low.name}, so cut the straps on that side and shovel."
   }
 }
 
-table fitness(if_trimmed: Mishap?) -> Str {
-  none           => "She's fit to sail."
-  some(:lost)    => "She's fit to sail, but trimming would lose her."
-  some(:refused) => "She's fit to sail, but trimming would get her refused."
-}
-
-fn next_step(voyage: Voyage, forecast: Forecast?) -> Text {
+// This is for a ship that has a fault, or else is short of her order.
+fn next_step(voyage: Voyage) -> Text {
   shortfall = voyage.job.goals.order - voyage.cargo.aboard()
   if shortfall > voyage.cargo.ashore {
     "There's too little left to fill the order, so you may want to start over."
@@ -47,34 +47,49 @@ fn next_step(voyage: Voyage, forecast: Forecast?) -> Text {
     cure_for_lean(voyage)
   } else if voyage.faults().has(:mark_underwater) {
     "Her mark is under. Level her, or shovel some out."
-  } else if shortfall > 0 {
-    "{shortfall.with_commas()} to go."
-  } else if forecast is some(:arrives(if_trimmed)) {
-    fitness(if_trimmed)
   } else {
-    "The harbor master will pass her, but the swell would roll her over."
+    "{shortfall.with_commas()} to go."
   }
 }
 
-pub fn advice(voyage: Voyage, forecast: Forecast?, is_casting_off: Bool = false) -> Text {
-  if not voyage.is_between_bursts() { return "" }
-  burst = voyage.bursts.last()
-    else return "She needs {voyage.job.goals.order.with_commas()} measures. Drag in the sky to aim, then pour."
+fn plain(words: Str) -> Line { Line { words } }
+fn warning(words: Str) -> Line { Line { words, is_warning: true } }
 
-  outcome = "{burst.stowed} in, {burst.spilled} spilled."
-  if is_casting_off { return "{outcome} She's casting off…" }
-  "{outcome} {if voyage.phase == :moored { next_step(voyage, forecast) } else { "She's settling…" }}"
+fn outlook(forecast: Forecast) -> Line {
+  match forecast {
+    :arrives(none) => plain("She's fit to sail.")
+    :arrives(some(:lost)) => warning("She's fit to sail, but trimming would lose her.")
+    :arrives(some(:refused)) => warning("She's fit to sail, but trimming would get her refused.")
+    :capsizes => warning("The harbor master will pass her, but the swell would roll her over.")
+  }
+}
+
+pub fn advice(voyage: Voyage, status: Status?) -> Line {
+  if not voyage.is_between_bursts() { return plain("") }
+  burst = voyage.bursts.last() else {
+    order = voyage.job.goals.order.with_commas()
+    return plain("She needs {order} measures. Drag in the sky to aim, then pour.")
+  }
+
+  next = match status {
+    some(:could_sail(forecast)) => outlook(forecast)
+    some(:casting_off) => plain("She's casting off…")
+    none if voyage.phase == :settling => plain("She's settling…")
+    none | some(:refused) => plain(next_step(voyage))
+  }
+
+  Line { ..next, words: "{burst.stowed} in, {burst.spilled} spilled. {next.words}" }
 }
 
 pub view Advice() {
-  live text = advice(harbor.voyage, harbor.forecast, is_casting_off: harbor.is_casting_off)
+  live line = advice(harbor.voyage, harbor.status)
 
   <p
     class="advice"
-    class.silent={@text.is_empty()}
-    class.warning={harbor.forecast is some(:capsizes | :arrives(some(_)))}
+    class.silent={@line.words.is_empty()}
+    class.warning={@line.is_warning}
     role="status"
   >
-    {@text}
+    {@line.words}
   </p>
 }

@@ -1,11 +1,10 @@
 // Plays drawn games with no page, and tries the advice and its forecast against what then happens.
 import ../rules/berth { Berth }
 import ../rules/fleet
-import ../rules/forecast
 import ../rules/gang { Work }
 import ../rules/pile { Pile }
 import ../rules/recordings { deep_load, leaning_load, solutions, tender_load, tight_load }
-import ../rules/samples { aimed_at, loaded, pour_from, pour_into, run_out, wait_until_still }
+import ../rules/samples { aimed_at, loaded, pour_from, wait_until_still }
 import ../rules/spout { Aim }
 import ../rules/voyage { Voyage }
 import ./advice { advice, capsize_warning, loss_warning, refusal_warning }
@@ -23,13 +22,16 @@ fn piles_to(voyage: Voyage, side: F64) -> List<Pile> {
 
 test "in any game, the advice for a lean can be followed" (number: u8, turns: [(u8, Bool); 7]) {
   set_time_limit(180s)
-  var voyage = Voyage(fleet.jobs[number % fleet.jobs.size])
+  var berth = Berth(fleet.jobs[number % fleet.jobs.size])
+  holds = berth.voyage.cargo.piles.size
   for (hold, is_strapped) in turns {
-    pour_into(edit voyage, hold % voyage.cargo.piles.size, Aim { angle: 35, tenths: 40 })
-    if is_strapped { voyage.work_on(hold % voyage.cargo.piles.size, :strap) }
-    run_out(edit voyage)
+    aim = aimed_at(berth.voyage, hold % holds, Aim { angle: 35, tenths: 40 })
+    pour_from(edit berth, aim)
+    if is_strapped { berth.work_on(hold % holds, :strap) }
+    wait_until_still(edit berth)
+    voyage = berth.voyage
     if voyage.phase == :lost { break }
-    text = advice(voyage, forecast.of(voyage))
+    text = advice(voyage, berth.status).words
     low = if voyage.pose.lean < 0.0 { -1.0 } else { 1.0 }
     can_load = voyage.can_pour()
       and piles_to(voyage, -low).any(pile => not pile.is_full() and not pile.is_strapped)
@@ -47,11 +49,11 @@ test "in any game, the advice for a lean can be followed" (number: u8, turns: [(
 
 // The player may fiddle with the spout, and let time pass, before pressing either button.
 fn expect_true_advice(take berth: Berth, idle_aim: Aim) {
-  text = advice(berth.voyage, berth.forecast())
+  text = advice(berth.voyage, berth.status).words
   has_order = berth.voyage.cargo.aboard() >= berth.voyage.job.goals.order
   berth.set_aim(idle_aim)
   berth.advance()
-  expect advice(berth.voyage, berth.forecast()) == text
+  expect advice(berth.voyage, berth.status).words == text
 
   var trimmed = copy berth
   trimmed.trim_and_sail()
