@@ -9,89 +9,83 @@ const spot_radius = 24.0
 
 type Place = spot(x: F64, y: F64) | key(Text)
 
-// `button` is none for the picture, a slider or bare page.
-data Press { place: Place, button: Text?, time: MonotonicTime }
+// `target` names a button or a dialog, and is none for the picture, a slider or bare page.
+data Press { place: Place, target: Text?, time: MonotonicTime }
+
+// A press is heard more than once: a pointer goes down and then clicks, and a key goes down and may
+// repeat. A pointer that goes down may only be starting a swipe, so it doesn't count yet.
+table Step     | begins_press: Bool | counts: Bool | ends_press: Bool {
+  pointer_down | true               | false        | false
+  click        | false              | true         | true
+  key_down     | true               | true         | false
+  key_repeat   | false              | true         | false
+}
 
 // The presses that counted. One that's ignored doesn't begin another second.
 var recent = List<Press>()
 
-// A press that begins within the second is ignored to its end, however long it's held.
-var is_ignoring = false
+// Whether the press that's under way is a stray. If so it's ignored to its end, however long it's
+// held. Only `hear` sets this.
+var is_stray_under_way = false
 
-// A button whose words change needs an id to stay the same button, as Pour has. A dialog counts as
-// one, since a press on its backdrop closes it.
-fn button_name(element: Element?) -> Text? {
-  button = try (try element).closest("button, dialog")
+// A button whose words change needs an id to stay the same button, as Pour has. A dialog is a
+// target too, since a press on its backdrop closes it.
+fn target_name(element: Element?) -> Text? {
+  target = try (try element).closest("button, dialog")
   label =
-    button.get_attribute("id") else button.get_attribute("aria-label") else button.text_content
-  "{button.tag_name} {label}"
+    target.get_attribute("id") else target.get_attribute("aria-label") else target.text_content
+  "{target.tag_name} {label}"
 }
 
 fn Press.is_within_guard(self) -> Bool { Clock.monotonic() - @time < guard_time }
 
 fn Press.is_stray_after(self, earlier: Press) -> Bool {
-  if not earlier.is_within_guard() or @button == earlier.button { return false }
+  if not earlier.is_within_guard() or @target == earlier.target { return false }
   match (earlier.place, @place) {
     (:key(first), :key(second)) => first == second
 
     // While the first button stays put, a press on its neighbor is meant.
     (:spot(x, y), :spot(next_x, next_y)) => (next_x - x).hypot(next_y - y) <= spot_radius
-      and button_name(document.element_from_point(x, y)) != earlier.button
+      and target_name(document.element_from_point(x, y)) != earlier.target
     (:key(_), :spot(_, _)) | (:spot(_, _), :key(_)) => false
   }
 }
 
-fn press_of(event: Event, place: Place) -> Press {
-  Press { place, button: button_name(event.target_element), time: Clock.monotonic() }
-}
-
-fn stop_if_ignoring(event: Event) {
-  if not @is_ignoring { return }
+fn ignore(event: Event) {
   event.prevent_default()
   event.stop_immediate_propagation()
 }
 
-// `is_held` is true if the press began earlier.
-fn judge(event: Event, press: Press, is_held: Bool) {
-  @is_ignoring = (is_held and @is_ignoring) or @recent.any(earlier => press.is_stray_after(earlier))
-  stop_if_ignoring(event)
-}
-
-fn remember(press: Press) {
+fn hear(event: Event, step: Step, place: Place) {
+  press = Press { place, target: target_name(event.target_element), time: Clock.monotonic() }
   @recent.retain(earlier => earlier.is_within_guard())
-  if not @is_ignoring { @recent.push(press) }
+  was_stray = not step.begins_press and @is_stray_under_way
+  is_stray = was_stray or @recent.any(earlier => press.is_stray_after(earlier))
+  @is_stray_under_way = is_stray and not step.ends_press
+  if is_stray { ignore(event) } else if step.counts { @recent.push(press) }
 }
 
-// It may only be the start of a swipe, so it isn't remembered until it clicks.
-fn pointer_down(event: MouseEvent) {
-  judge(event, press_of(event, :spot(event.client_x, event.client_y)), is_held: false)
-}
+fn spot_of(event: MouseEvent) -> Place { :spot(event.client_x, event.client_y) }
 
 fn click(event: MouseEvent) {
   // A click that a key or a screen reader makes has no spot.
-  if event.detail == 0 { return }
-  press = press_of(event, :spot(event.client_x, event.client_y))
-  judge(event, press, is_held: true)
-  remember(press)
-  @is_ignoring = false
+  if event.detail != 0 { hear(event, :click, spot_of(event)) }
 }
 
 fn key_down(event: KeyboardEvent) {
   // No other key works the button that has the focus.
   if event.key is not "Enter" | " " { return }
-  press = press_of(event, :key(event.key))
-  judge(event, press, is_held: event.repeat)
-  remember(press)
+  hear(event, if event.repeat { :key_repeat } else { :key_down }, :key(event.key))
 }
 
 // Listens for as long as its caller lasts.
 pub fn guard() {
-  window.on_pointerdown(event => pointer_down(event), capture: true)
+  window.on_pointerdown(event => hear(event, :pointer_down, spot_of(event)), capture: true)
   window.on_click(event => click(event), capture: true)
   window.on_keydown(event => key_down(event), capture: true)
 }
 
 // A slider jumps to a finger as it lands. Stopping that everywhere would stop swipes too.
 pub fn guard_slider(slider: HTMLElement) {
-  slider.on_touchstart(event => stop_if_ignoring(event), passive: false)
+  slider.on_touchstart(event => if @is_stray_under_way { ignore(event) }, passive: false)
 }

@@ -177,6 +177,19 @@ test "a second press is ignored though another came between, or it's held past t
   expect tab.is_checked("Forces") and logbook(tab)[1..] == ["Strapped hold 1"]
 }
 
+test "a second Enter that's held past the second is ignored until it's let go" {
+  tab = open_game()
+  pour(tab, 30, 15, 40)
+  tab.press_in("Strap hold 1", "enter")
+  tab.key_down("enter")
+  wait(1500ms)
+  tab.key_repeat("enter")
+  tab.key_up("enter")
+  expect tab.is_focused("Cut straps on hold 1")
+  tab.press("enter")
+  expect logbook(tab)[1..] == ["Strapped hold 1", "Cut straps on hold 1"]
+}
+
 test "a second Enter on Next ship doesn't pour, and a later one does" {
   set_time_limit(120s)
   tab = open_game()
