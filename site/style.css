@@ -1,4 +1,5 @@
 @import "stet/look";
+@import "./small_windows.css";
 @import "./weather.css";
 
 @palette { color: #f2bd45; gray: cool }

@@ -72,7 +72,7 @@ test "in any window, the widest readings fit their dials" {
   aim(tab, 75, 100, 60)
   for screen in edge_screens() {
     tab.resize(screen.width, screen.height)
-    expect_neat_dials(tab, is_stacked: screen.width < 640 or screen.height < 480)
+    expect_neat_dials(tab, is_stacked: screen.has_phone_width() or screen.is_low())
   }
 }
 

@@ -105,6 +105,22 @@ test "turning a phone during a burst or at sea changes nothing in the voyage" {
   expect shares(tab) == ["21", "35", "42"]
 }
 
+test "every part of the page agrees on which windows are low" {
+  set_time_limit(120s)
+  tab = open_game()
+  for screen in edge_screens() {
+    tab.resize(screen.width, screen.height)
+    (picture, controls) = (tab.bounding_box(css(".scene")), tab.bounding_box(css(".controls")))
+    (name, slider) = (tab.bounding_boxes(css(".dial span"))[0], tab.bounding_box("Angle"))
+    are_controls_beside = controls.x >= picture.x + picture.width
+    is_picture_small = tab.is_visible(css(".glance"))
+    are_dials_one_line = slider.x >= name.x + name.width
+    (is_low, is_phone) = (screen.is_low(), screen.has_phone_width())
+    expect (screen, are_controls_beside, is_picture_small, are_dials_one_line)
+      == (screen, is_low, is_low or is_phone, is_phone and not is_low)
+  }
+}
+
 // These are the layout's edges, and 60 drawn windows of which half are under 640 pixels high.
 fn any_screens() -> List<Screen> {
   var screens = edge_screens(), draw = random.new(26)

@@ -4,14 +4,17 @@ import ./playing { open_game, open_phone }
 
 pub data Screen { width: Int, height: Int, has_touch: Bool = false }
 
-// The layout changes at widths of 640 and 928, and at heights of 480 and 640. These have both sides
-// of each change, the smallest and largest windows, and a few between.
+// small_windows.css changes the layout at widths of 640 and 928, and at heights of 480 and 640.
+// These have both sides of each change, the smallest and largest windows, and a few between.
 pub const widths = [320, 401, 599, 639, 640, 927, 928, 1280, 1920]
 const heights = [320, 375, 479, 480, 560, 639, 640, 1080]
 
 pub fn edge_screens() -> List<Screen> {
   widths.flat_map(width => heights.map(height => Screen { width, height }))
 }
+
+pub fn Screen.has_phone_width(self) -> Bool { @width < 640 }
+pub fn Screen.is_low(self) -> Bool { @height < 480 and 3 * @width > 4 * @height }
 
 pub fn Screen.open(self) -> BrowserTab {
   tab = if @has_touch { open_phone() } else { open_game() }

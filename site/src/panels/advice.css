@@ -19,22 +19,3 @@
 @media (width >= 40rem) {
   .warning { font-size: min(0.95rem, 2.25cqi) }
 }
-
-/* Below a small picture it hides nothing, and keeps its room so that the controls don't jump. */
-@media (width < 40rem), (height < 30rem) and (aspect-ratio > 4/3) {
-  .advice {
-    position: static;
-    align-content: center;
-    width: auto;
-    min-height: 3rem;
-    margin: 0;
-    border-radius: 0;
-    background: var(--panel);
-    font-size: 0.85rem;
-    opacity: 1;
-  }
-}
-
-@media (height < 30rem) and (aspect-ratio > 4/3) {
-  .advice { min-height: 2.4rem; padding-inline: 0.5rem; line-height: 1.15 }
-}

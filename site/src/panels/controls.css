@@ -9,20 +9,3 @@
 
 /* It has room for two lines, so that the holds' buttons don't jump when one is strapped. */
 .target { align-content: center; min-height: 2em; color: var(--faint); line-height: 1 }
-
-@media (width < 40rem) and (not ((height < 30rem) and (aspect-ratio > 4/3))) {
-  .controls { grid-template-columns: 1fr }
-  .dial { grid-template-columns: 4rem 1fr 3rem; align-items: center }
-  .dial input { grid-area: 1 / 2 }
-  .reading { text-align: end }
-}
-
-/* A window that's small both ways has no room for the sliders between the picture and Pour. */
-@media (width < 40rem) and (height < 40rem) and (7/10 < aspect-ratio <= 4/3) {
-  .trigger { order: -1 }
-}
-
-@media (height < 30rem) and (aspect-ratio > 4/3) {
-  .controls { grid-area: 1 / 2; grid-template-columns: minmax(0, 1fr); gap: 0.2rem; padding: 0.5rem 0.75rem 0.2rem }
-  .dial { row-gap: 0; line-height: 1.1 }
-}

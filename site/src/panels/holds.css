@@ -22,7 +22,3 @@
 /* The look would fade the whole button, and its reason has to stay readable. */
 .work [aria-disabled="true"] { border-color: transparent; background: var(--well); color: var(--faint); opacity: 1 }
 .work [aria-disabled="true"] .offer { opacity: 0.6 }
-
-@media (height < 30rem) and (aspect-ratio > 4/3) {
-  section { grid-column: 1 / -1; margin-top: 0.2rem }
-}

@@ -25,7 +25,7 @@ table excuse(obstacle: Obstacle) -> Str {
 pub view Holds() {
   live hours_left = harbor.gang.hours_left
 
-  <section aria-label="Holds">
+  <section class="stowage" aria-label="Holds">
     <p class="gang">
       "Trimming gang"
       <span class="pips" aria-hidden="true">

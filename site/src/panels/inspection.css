@@ -29,11 +29,3 @@ button { min-width: 0; min-height: 2.4rem; padding: 0 0.35rem; font-weight: 700;
   color: #8d2a1a;
   pointer-events: none;
 }
-
-@media (width < 58rem), (height < 30rem) and (aspect-ratio > 4/3) {
-  section { order: -1 }
-}
-
-@media (height < 30rem) {
-  .refusal { inset: 0.4rem 0.4rem auto; padding: 0.3rem 0.6rem }
-}

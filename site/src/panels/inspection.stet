@@ -17,7 +17,7 @@ table reason(fault: Fault) -> Str {
 }
 
 pub view Inspection() {
-  <section class="panel">
+  <section class="panel inspection">
     <h2>"Harbor master" <small>"Lean limit {@limit.to_fixed(1)}°"</small></h2>
     <div class="instruments">
       <Clinometer lean={harbor.pose.lean}/>

@@ -37,13 +37,3 @@ li { display: flex; gap: 0.5rem; align-items: center; margin: 0 }
 @container (width < 42rem) {
   .report { margin: 0.4rem; padding-block: 0.7rem }
 }
-
-@media (width < 40rem) and (not ((height < 30rem) and (aspect-ratio > 4/3))) {
-  .report { grid-row: 2; place-self: stretch; width: auto; max-width: none; margin: 0; padding: 1rem; border-radius: 0 }
-}
-
-@media (height < 30rem) {
-  .report { padding: 0.5rem 0.75rem; font-size: 0.8rem; line-height: 1.25 }
-  h2 { font-size: 1.15rem }
-  .star { font-size: 1.1rem }
-}

@@ -15,7 +15,3 @@
 
 .sock { transition: rotate 0.8s }
 .wind { fill: white; font: 700 18px var(--font-sans); text-anchor: middle }
-
-@media (width < 40rem), (height < 30rem) and (aspect-ratio > 4/3) {
-  .wind { font-size: 34px; translate: 170px 22px }
-}

@@ -15,9 +15,5 @@
   font-size: 0.8rem;
 }
 
-/* In a low window a thumb starts its swipe on the ship or the sea, so those scroll and don't aim. */
+/* small_windows.css lays this over the ship and the sea, where a swipe has to scroll. */
 .swipe-strip { display: none }
-
-@media (height < 30rem) and (aspect-ratio > 4/3) and (pointer: coarse) {
-  .swipe-strip { display: block; grid-area: 1 / 1; align-self: end; height: 38% }
-}

@@ -41,10 +41,5 @@
   font: 700 14px var(--font-sans);
 }
 
+/* small_windows.css shows this in place of the one line, where the picture is small. */
 .two-lines { display: none }
-
-/* On a phone the label is larger, and one line of it wouldn't fit beside the widest ship. */
-@media (width < 40rem), (height < 30rem) and (aspect-ratio > 4/3) {
-  .one-line { display: none }
-  .load-mark .two-lines { display: inline; stroke-width: 7; font-size: 36px }
-}
