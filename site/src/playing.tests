@@ -1,4 +1,5 @@
-// Steps and readings that the page's tests share.
+// Steps and readings that the page's tests share. Any click moves a test to Chromium, since
+// presses.stet reads where it falls.
 import test_tabs { BrowserTab, css, open_blank_tab, open_tab, wait }
 import ./rules/recordings { Load, usual_load }
 
@@ -15,7 +16,7 @@ pub fn open_phone() -> BrowserTab {
 fn made_quick(tab: BrowserTab) -> BrowserTab {
   tab.set_frame_rate(4)
 
-  // Sound would move every test to Chromium, which is far slower. sound.tests turns it on.
+  // This spares the tests the synthesizer's work. sound.tests turns it on.
   tab.store(:local, "grain-ship-muted", "true")
   tab
 }
@@ -77,8 +78,7 @@ pub fn press_dimmed(tab: BrowserTab, button: Str) {
   tab.pointer_up()
 }
 
-// A press reaches a button's handler even when it's dimmed. This tries the mouse, and then each
-// key.
+// A press reaches a button's handler even when it's dimmed. This tries the mouse, then the keys.
 pub fn expect_no_effect(tab: BrowserTab, button: Str, keys: [Str] = []) {
   expect tab.is_disabled(button)
   before = tab.texts(css(".dock, aside"))
@@ -110,7 +110,7 @@ pub fn logbook(tab: BrowserTab) -> List<Text> {
   titles
 }
 
-// The ticket allows 5 measures or 0.3° either way.
+// The number that a reading begins with, as in "48 shifted" or "5.8° left".
 pub fn number_in(text: Str) -> F64 {
   text.replace("°", "").cut(' ').0.to_float() else panic("no number")
 }

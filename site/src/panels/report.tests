@@ -186,7 +186,7 @@ test "whatever load capsizes the Heron, it has the fault that she's said to have
     run_out(edit voyage)
   }
 
-  // She's trimmed until the harbor master will pass her.
+  // She's shoveled until the harbor master will pass her.
   for _ in 0..10 {
     if voyage.faults().is_empty() { break }
     voyage.shovel_out(if voyage.pose.lean < 0.0 { 0 } else { 2 })

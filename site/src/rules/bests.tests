@@ -12,7 +12,8 @@ table Nonsense | text: Str {
 
 type Entry = missing | sound(Stars) | damaged(Nonsense)
 
-test "each best that can be read is kept, whatever the others hold" (entries: [Entry; 6]) {
+test "each best that can be read is kept, whatever the others hold" (entries: [Entry; 7]) {
+  expect entries.size == fleet.jobs.size
   var members = List<Text>()
   for i, entry in entries {
     match entry {

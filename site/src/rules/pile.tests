@@ -21,10 +21,11 @@ test "a measure goes to the nearest column with room, until the hold is full" {
   expect not pile.add(2) and pile.measures() == 8
 }
 
-test "grain is taken from the top" {
-  var pile = pile_of([0, 2, 1])
-  expect pile.remove() and levels(pile) == [0, 1, 1]
-  expect pile.remove() and pile.remove() and not pile.remove()
+test "grain is taken from the top, until there's none" {
+  var pile = pile_of([0, 1, 3, 1])
+  expect pile.remove() and levels(pile) == [0, 1, 2, 1]
+  expect pile.remove() and levels(pile) == [0, 1, 1, 1]
+  expect pile.remove() and pile.remove() and pile.remove() and not pile.remove()
 }
 
 test "a tower slumps to a heap at its angle of repose" {
@@ -49,7 +50,7 @@ test "a full hold can't shift" (lean: i8) {
   expect settled(full, F64(lean)) == full
 }
 
-// The fleet's widest hold has 15 columns.
+// The fleet's widest hold has 18 columns.
 type Heights = List<u8> where it.size <= 24
 
 test "every pile comes to rest" (heights: Heights, lean: i8) {
@@ -65,13 +66,6 @@ test "a very wide pile comes to rest" {
 }
 
 expect pile_of([1, 5, 9]).shifted_from(pile_of([6, 4, 5])) == 5
-
-test "the shovel takes from the top of a heap" {
-  var pile = Pile([9, 9, 9])
-  for column in [0, 1, 1, 1, 2] { expect pile.add(column) }
-  for _ in 0..2 { expect pile.remove() }
-  expect pile.columns.map(column => column.level) == [1, 1, 1]
-}
 
 fn trimmed(take pile: Pile) -> List<Int> {
   pile.trim()

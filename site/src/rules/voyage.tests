@@ -166,7 +166,7 @@ fn off_balance(offset: F64) -> Job {
   Job { ..box_job, ship }
 }
 
-// A box's whole cargo is one step of this many measures, in the first column of a hold.
+// A cargo for the box that's just one step of this many measures, in a hold's first column.
 fn step_in(hold: Size, measures: Int) -> Cargo {
   var cargo = stowed(box_ship, [], supply: box_job.supply)
   for _ in 0..measures { cargo.stow(hold, 0) }

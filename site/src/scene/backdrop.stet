@@ -1,4 +1,4 @@
-// The sky and the far shore. Their colors come from the weather, in scene.css.
+// The sky and the far shore. Their colors come from the weather, in weather.css.
 import ./paths
 
 pub view Sky() {
