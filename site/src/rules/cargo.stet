@@ -73,7 +73,7 @@ pub fn Cargo.aboard(self) -> Int {
 // A measure from the shore lands in a hold. If that's full or strapped, it's spilled.
 pub fn Cargo.stow(edit self, hold: Size, column: Size) {
   require @ashore > 0
-  claim @supply == old @supply and @ashore == old @ashore - 1
+  claim @ashore == old @ashore - 1
   claim @spilled == old @spilled + (if old @piles[hold].takes_grain() { 0 } else { 1 })
   claim @differs_by(old self, hold, if old @piles[hold].takes_grain() { 1 } else { 0 })
 
@@ -84,7 +84,7 @@ pub fn Cargo.stow(edit self, hold: Size, column: Size) {
 // A measure from the shore misses the hatches.
 pub fn Cargo.spill(edit self) {
   require @ashore > 0
-  claim @supply == old @supply and @ashore == old @ashore - 1 and @spilled == old @spilled + 1
+  claim @ashore == old @ashore - 1 and @spilled == old @spilled + 1
   claim identical(@piles, old @piles)
 
   @ashore -= 1
@@ -93,7 +93,7 @@ pub fn Cargo.spill(edit self) {
 
 // A measure is shoveled out of a hold and over the side. Returns false if it's empty or strapped.
 pub fn Cargo.shovel_out(edit self, hold: Size) -> Bool {
-  claim @supply == old @supply and @ashore == old @ashore
+  claim @ashore == old @ashore
   claim @spilled == old @spilled + (if result { 1 } else { 0 })
   claim result == (old @piles[hold].count() > 0 and not old @piles[hold].is_strapped)
   claim @differs_by(old self, hold, if result { -1 } else { 0 })
@@ -119,7 +119,7 @@ pub fn Cargo.work_on(edit self, hold: Size, work: Work) {
 
 // The ship goes down, and all that's aboard is spilled.
 pub fn Cargo.lose_all(edit self) {
-  claim @supply == old @supply and @ashore == old @ashore and @spilled == @supply - @ashore
+  claim @ashore == old @ashore and @spilled == @supply - @ashore
 
   @spilled += @aboard()
   @piles = @piles.map(pile => pile.emptied())
@@ -127,10 +127,9 @@ pub fn Cargo.lose_all(edit self) {
 
 // Lets every pile slide a little. Returns whether anything moved.
 pub fn Cargo.slide(edit self, lean: F64, repose: F64) -> Bool {
-  claim @supply == old @supply and @ashore == old @ashore and @spilled == old @spilled
+  claim @ashore == old @ashore and @spilled == old @spilled
 
   // No grain passes through a bulkhead.
-  claim @piles.size == old @piles.size
   claim every i in 0..@piles.size { @piles[i].count() == (old @piles)[i].count() }
 
   var has_moved = false

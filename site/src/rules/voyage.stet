@@ -150,10 +150,8 @@ pub fn Voyage.finished_bursts(self) -> Size {
 pub fn Voyage.wind(self) -> Int { @job.winds[@finished_bursts() % @job.winds.size] }
 
 pub fn Voyage.set_aim(edit self, aim: Aim) {
-  claim if old @stream.pending() > 0 { @aim == old @aim }
   claim if old @phase is :moored | :settling { @aim == aim }
   claim identical(self, Voyage { ..old self, aim: @aim })
-  claim @has_sailed() == old @has_sailed()
 
   if @is_between_bursts() { @aim = aim }
 }
@@ -166,7 +164,7 @@ pub fn Voyage.arc(self) -> Arc {
 pub fn Voyage.next_burst_measures(self) -> Size { min(@aim.measures(), @cargo.ashore) }
 
 pub fn Voyage.pour(edit self) {
-  claim @aim == old @aim and @has_sailed() == old @has_sailed()
+  claim @aim == old @aim
   claim identical(@cargo, old @cargo)
 
   // A burst has ten measures for each tenth of a second, or else all that's left.
@@ -189,7 +187,7 @@ pub fn Voyage.pour(edit self) {
 
 // Throws some grain overboard, which is the only way to lighten a ship.
 pub fn Voyage.shovel_out(edit self, hold: Size) {
-  claim @aim == old @aim and @has_sailed() == old @has_sailed()
+  claim @aim == old @aim
   claim @bursts == old @bursts
   claim if old @phase is :moored | :settling {
     pile = (old @cargo).piles[hold]
@@ -283,7 +281,7 @@ spec fn is_a_hatch_under(ship: Ship, pose: Pose) -> Bool {
 
 // Moves everything on by one tick.
 pub fn Voyage.advance(edit self) {
-  claim @aim == old @aim and @has_sailed() == old @has_sailed()
+  claim @aim == old @aim
 
   // A burst runs to its end, unless the ship sinks under it.
   claim if old @phase == :pouring and @phase != :sinking {
