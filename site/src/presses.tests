@@ -5,7 +5,7 @@ import ./playing {
   aim, hours, load, load_marigold, logbook, on_page, open_game, open_phone, pour, said, sail,
   shifted, tally,
 }
-import ./rules/recordings { curlew_load }
+import ./rules/recordings { curlew_load, usual_load }
 
 with test_tabs
 
@@ -267,7 +267,11 @@ test "in any window, a second press of any button within a second does nothing" 
   tab.resize(width, height)
   var draw = random.new(width)
   for i, button in tour {
-    if button == "Pour 400" { aim(tab, 30, [15, 58, 36][i], 40) }
+    if button == "Pour 400" {
+      (angle, force, tenths) = usual_load.bursts[i]
+      aim(tab, angle, force, tenths)
+    }
+
     scroll(tab, button, F64(50 + draw.below(height - 100)))
     tab.focus(button)
     (x, y) = middle(tab, button)
